@@ -17,6 +17,14 @@ test "downloads, other modes and broken requests are refused" {
   })
 }
 
+test "a name that leads out of the folder is refused" {
+  with_server(() => {
+    for name in ["../sign.svg", "/etc/sign.svg", "old/sign.svg", "..", ""] {
+      expect error_code(ask("ann", write_request(name))) == 2
+    }
+  })
+}
+
 test "a block or an acknowledgment at the server's own port is stray" {
   with_server(() => {
     expect error_code(ask("ann", block(1, "OPEN"))) == 5

@@ -17,6 +17,7 @@ pub type Packet =
 
 // The codes are the protocol's.
 pub table Refusal | code: u16 | message: Str {
+  bad_name        | 2         | "use a plain file name, with no folder and no leading dot"
   download        | 4         | "this server only accepts uploads"
   not_octet       | 4         | "only octet (binary) mode is supported"
   illegal_packet  | 4         | "illegal TFTP operation"

@@ -3,6 +3,7 @@ import net
 import tasks
 import ./link { Datagram, Link }
 import ./packet { Packet, Refusal }
+import ./proof_name { ProofName }
 
 // Gives each datagram a task of its own, until it's canceled or the socket fails.
 pub fn serve(socket: net.SocketId) {
@@ -18,11 +19,11 @@ fn answer(caller: Link, request: Packet) {
   _ = requested_name(request) catch refusal { return caller.refuse(refusal) }
 }
 
-fn requested_name(request: Packet) -> List<u8> fails Refusal {
+fn requested_name(request: Packet) -> ProofName fails Refusal {
   match request {
     :write_request(name, mode) => {
       if not mode.equals_no_case_ascii("octet") { fail :not_octet }
-      name
+      ProofName.read(name) else fail :bad_name
     }
     :read_request => fail :download
     :block(_, _) | :ack => fail :unknown_sender
