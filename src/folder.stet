@@ -6,8 +6,7 @@ import ./proof_name { ProofName }
 
 pub type ProofFolder { root: Path }
 
-// A draft is removed when it's dropped, however its upload ends. Once it's published, nothing is
-// left at `path` to remove.
+// A draft that isn't published is removed when it's dropped, however its upload ends.
 pub unique type Draft { path: Path, file: io.File } cleanup discard(path)
 
 // Creates the folder if it's missing, and removes the drafts that a crash left. Keep the lock while
@@ -45,9 +44,10 @@ pub fn ProofFolder.publish(self, take draft: Draft, name: ProofName) fails io.Er
 
   draft.file.sync()
   io.rename_new(draft.path, @path_of(name))
+  draft.cancel_cleanup()
 }
 
-// If this fails or is undone by a power cut, the next start removes the draft.
+// If this fails, the next start removes the draft.
 fn discard(path: Path) {
-  io.remove(path, durable: false) catch e { Log.line("couldn't remove a draft: {e}") }
+  io.remove(path) catch e { Log.line("couldn't remove a draft: {e}") }
 }

@@ -11,6 +11,12 @@ pub data Datagram { sender: net.Peer, bytes: List<u8> }
 // The way to one peer, from one of the server's sockets.
 pub data Link { socket: net.SocketId, peer: net.Peer }
 
+pub Link is Shown {
+  fn text(self) -> Text {
+    "{@peer.endpoint() else panic("a UDP sender has an address")}"
+  }
+}
+
 // Returns :not_yet if the wait timed out, and :done if it was canceled or the socket failed.
 pub fn receive(socket: net.SocketId) -> tasks.Next<Datagram> {
   var bytes = List<u8>()
@@ -21,7 +27,10 @@ pub fn receive(socket: net.SocketId) -> tasks.Next<Datagram> {
   }
 }
 
+pub fn Link.acknowledge(self, number: u16) { @send(packet.ack_bytes(number)) }
+
 pub fn Link.refuse(self, refusal: Refusal) { @send(packet.error_bytes(refusal)) }
 
-// A datagram that can't be sent is like one that the network loses, which TFTP recovers from.
-fn Link.send(self, bytes: [u8]) { _ = Udp.reply(@socket, @peer, bytes) }
+// A datagram that can't be sent is like one that the network loses, which TFTP recovers from. It's
+// sent even during a shutdown, so that a station hears how its upload ended.
+fn Link.send(self, bytes: [u8]) { _ = as_cleanup(() => Udp.reply(@socket, @peer, bytes)) }

@@ -1,11 +1,125 @@
 // These tests run the real main on a simulated network, disk and clock.
-import server/scenarios { checkpoint, send_sigterm }
-import ./stations { ack, ask, block, error, error_code, write_request }
+import server/scenarios {
+  checkpoint, read_file, read_file_bytes, remove_file, send_sigterm, set_disk_fault, udp_connect_to,
+  wait,
+}
+import ./stations {
+  ack, ask, begin, block, error, error_code, full, receive, send, upload, write_request,
+}
 
 with scenarios
 
 fn with_server(scene: fn()) {
-  scenarios.run(main, settings: ["--listen", "127.0.0.1:8090"], scene)
+  scenarios.run(main, settings: ["--listen", "127.0.0.1:8090", "--folder", "proofs"], scene)
+}
+
+fn draft_count() -> Int { io.list_names("proofs/.incoming").size }
+
+test "a proof arrives unchanged, whatever the size of its final block" {
+  with_server(() => {
+    for size in [0, 1, 511, 512, 513, 1024, 1500] {
+      contents = List.filled_by(size, at => u8(at % 251))
+      expect upload("ann", "{size}.svg", contents)
+      expect read_file_bytes("proofs/{size}.svg") == contents
+    }
+  })
+}
+
+test "a proof appears only with its final block" {
+  with_server(() => {
+    expect begin("ann", "sign.svg") != 8090
+    expect send("ann", block(1, full("a"))) == ack(1)
+    expect io.list_names("proofs") == [".incoming"] and draft_count() == 1
+    expect send("ann", block(2, "")) == ack(2)
+    expect read_file("proofs/sign.svg") == full("a") and draft_count() == 0
+  })
+}
+
+test "the mode may be in capitals, and options are passed over" {
+  with_server(() => {
+    request = concat([write_request("sign.svg", mode: "OCTET"), "blksize\01428\0"])
+    expect ask("ann", request) == ack(0)
+  })
+}
+
+test "a repeat is acknowledged again and not written, and a stray number is ignored" {
+  with_server(() => {
+    _ = begin("ann", "sign.svg")
+    expect send("ann", block(0, "x")).is_empty()
+    expect send("ann", block(1, full("a"))) == ack(1)
+    expect send("ann", block(1, full("a"))) == ack(1)
+    expect send("ann", block(3, "x")).is_empty()
+    expect send("ann", block(2, full("b"))) == ack(2)
+    expect send("ann", block(1, "x")) == ack(1)
+    expect send("ann", block(3, "c")) == ack(3)
+    expect read_file("proofs/sign.svg") == "{full("a")}{full("b")}c"
+  })
+}
+
+test "a repeated final block is acknowledged again, and changes nothing" {
+  with_server(() => {
+    expect upload("ann", "sign.svg", "{full("a")}b")
+    expect send("ann", block(2, "b")) == ack(2)
+    expect send("ann", block(3, "c")).is_empty()
+    expect send("ann", "noise").is_empty()
+
+    wait(25s)
+    expect send("ann", block(2, "x")) == ack(2)
+    expect read_file("proofs/sign.svg") == "{full("a")}b"
+
+    // A proof that was taken away for review doesn't come back.
+    remove_file("proofs/sign.svg")
+    expect send("ann", block(2, "b")) == ack(2)
+    expect read_file("proofs/sign.svg") is none
+
+    wait(5s)
+    expect send("ann", block(2, "b")).is_empty()
+  })
+}
+
+test "a stranger can't add to an upload, or end it" {
+  with_server(() => {
+    udp_connect_to("bo", begin("ann", "sign.svg"))
+    expect error_code(send("bo", block(1, "CLOSED"))) == 5
+    expect send("bo", error(0)).is_empty()
+    expect send("ann", block(1, "OPEN")) == ack(1)
+    expect read_file("proofs/sign.svg") == "OPEN"
+  })
+}
+
+test "a name that's taken is refused, even if that happens during the upload" {
+  with_server(() => {
+    _ = begin("bo", "sign.svg")
+    expect upload("ann", "sign.svg", "OPEN")
+    expect error_code(send("bo", block(1, "CLOSED"))) == 6
+    expect error_code(ask("cy", write_request("sign.svg"))) == 6
+    expect read_file("proofs/sign.svg") == "OPEN" and draft_count() == 0
+  })
+}
+
+test "a station's error or broken packet ends its upload, and leaves nothing" {
+  (ending, code) =
+    each<(List<u8>, u16?)>((error(0), none), (block(2, "x".repeat(513)), 4), (ack(1), 4))
+  with_server(() => {
+    _ = begin("ann", "sign.svg")
+    expect send("ann", block(1, full("a"))) == ack(1)
+    expect error_code(send("ann", ending)) == code
+    expect send("ann", block(2, "")).is_empty()
+    expect draft_count() == 0
+  })
+}
+
+test "a block that the disk can't keep isn't acknowledged" {
+  (fault, code) = each<(scenarios.DiskFault, u16)>((:full, 3), (:error, 0))
+  with_server(() => {
+    _ = begin("ann", "sign.svg")
+    set_disk_fault(fault)
+    expect error_code(send("ann", block(1, "OPEN"))) == code
+    expect read_file("proofs/sign.svg") is none
+
+    set_disk_fault(:ok)
+    expect upload("ann", "sign.svg", "OPEN")
+  })
 }
 
 test "downloads, other modes and broken requests are refused" {
@@ -40,10 +154,57 @@ test "an error or another protocol's datagram gets no answer" {
   })
 }
 
-test "SIGTERM stops the server cleanly" {
+test "a silent station is reminded every 2 seconds, and its upload is dropped after 30" {
   with_server(() => {
+    _ = begin("ann", "sign.svg")
+    expect receive("ann", 3s) == ack(0)
+    expect send("ann", block(1, full("a"))) == ack(1)
+
+    since = checkpoint()
+    for _ in 0..14 { expect receive("ann", 3s) == ack(1) }
+    expect error_code(receive("ann", 3s)) == 0
+    expect 29_500 <= checkpoint().at - since.at <= 30_500
+    expect draft_count() == 0
+    expect upload("ann", "sign.svg", "OPEN")
+  })
+}
+
+test "repeats and strangers don't keep an upload alive" {
+  with_server(() => {
+    udp_connect_to("bo", begin("ann", "sign.svg"))
+    for _ in 0..31 {
+      _ = send("ann", block(1, full("a")))
+      _ = send("bo", block(2, full("b")))
+      wait(1s)
+    }
+
+    expect draft_count() == 0
+  })
+}
+
+test "a slow station has 30 seconds for each block" {
+  with_server(() => {
+    _ = begin("ann", "sign.svg")
+    for stored, body in [full("a"), full("b"), "c"] {
+      for _ in 0..14 { expect receive("ann", 3s) == ack(u16(stored)) }
+      wait(1s)
+      expect send("ann", block(u16(stored + 1), body)) == ack(u16(stored + 1))
+    }
+
+    expect read_file("proofs/sign.svg") == "{full("a")}{full("b")}c"
+  })
+}
+
+test "SIGTERM stops the server at once, and it tells the stations whose uploads are dropped" {
+  with_server(() => {
+    expect upload("bo", "done.svg", "OPEN")
+    _ = begin("ann", "sign.svg")
+    expect send("ann", block(1, full("a"))) == ack(1)
+
     since = checkpoint()
     send_sigterm()
-    expect since.exit_codes() == [0]
+    expect since.exit_codes() == [0] and checkpoint().at - since.at < 1000
+    expect error_code(receive("ann", 1s)) == 0 and receive("bo", 1s).is_empty()
+    expect draft_count() == 0 and read_file("proofs/done.svg") == "OPEN"
   })
 }

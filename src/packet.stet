@@ -17,11 +17,22 @@ pub type Packet =
 
 // The codes are the protocol's.
 pub table Refusal | code: u16 | message: Str {
+  busy            | 0         | "the server is busy, so try again later"
+  disk_failed     | 0         | "the proof couldn't be stored"
+  stopping        | 0         | "the server is shutting down"
+  timed_out       | 0         | "the next block didn't come in time"
   bad_name        | 2         | "use a plain file name, with no folder and no leading dot"
+  disk_full       | 3         | "the disk is full"
+  too_large       | 3         | "a proof can have at most 33553919 bytes"
   download        | 4         | "this server only accepts uploads"
   not_octet       | 4         | "only octet (binary) mode is supported"
   illegal_packet  | 4         | "illegal TFTP operation"
   unknown_sender  | 5         | "unknown transfer ID"
+  name_taken      | 6         | "a proof with that name already exists"
+}
+
+pub Refusal is Shown {
+  fn text(self) -> LogLine { "{@message}" }
 }
 
 pub fn parse(bytes: [u8]) -> Packet {
@@ -59,6 +70,12 @@ fn parse_block(fields: [u8]) -> Packet? {
 // Whether a sender who has no upload should be told that this packet is refused. An error or
 // another protocol's datagram gets no answer, or two servers could answer each other forever.
 pub fn Packet.deserves_answer(self) -> Bool { self is not :error | :not_tftp }
+
+pub fn ack_bytes(number: u16) -> List<u8> {
+  claim result.size == 4 and result.be16(0) == 4 and result.be16(2) == number
+
+  concat([[0, 4], number.be_bytes()])
+}
 
 pub fn error_bytes(refusal: Refusal) -> List<u8> {
   concat([[0, 5], refusal.code.be_bytes(), refusal.message, [0]])

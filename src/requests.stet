@@ -1,22 +1,33 @@
 // Answers the datagrams that arrive at the server's own port.
 import net
 import tasks
+import ./folder { ProofFolder }
 import ./link { Datagram, Link }
 import ./packet { Packet, Refusal }
 import ./proof_name { ProofName }
+import ./transfer
 
 // Gives each datagram a task of its own, until it's canceled or the socket fails.
-pub fn serve(socket: net.SocketId) {
+pub fn serve(socket: net.SocketId, host: Host, proofs: ProofFolder) {
   tasks.workers<Datagram>(
     limits: tasks.request_limits,
     () => link.receive(socket),
-    datagram => answer(Link { socket, peer: datagram.sender }, packet.parse(datagram.bytes)),
+    datagram => answer(Link { socket, peer: datagram.sender }, datagram.bytes, host, proofs),
   )
 }
 
-fn answer(caller: Link, request: Packet) {
+fn answer(caller: Link, bytes: [u8], host: Host, proofs: ProofFolder) {
+  request = packet.parse(bytes)
   if not request.deserves_answer() { return }
-  _ = requested_name(request) catch refusal { return caller.refuse(refusal) }
+  name = requested_name(request) catch refusal { return caller.refuse(refusal) }
+
+  // Each upload gets a port of its own, which is its transfer ID.
+  socket = net.listen_udp(host, 0) catch e {
+    Log.line("couldn't open a socket for {caller}: {e}")
+    return caller.refuse(:busy)
+  }
+
+  transfer.run(Link { ..caller, socket: socket.id() }, proofs, name)
 }
 
 fn requested_name(request: Packet) -> ProofName fails Refusal {

@@ -1,5 +1,6 @@
 // Plays drafting stations in a scene. The packets are spelled out from RFC 1350, and don't use the
 // server's own code.
+import net
 import server/scenarios { udp_connect_to, write_bytes }
 
 pub fn write_request(name: [u8], mode: Str = "octet") -> List<u8> {
@@ -20,8 +21,47 @@ pub fn error_code(reply: [u8]) -> u16? {
 // That's empty if none does.
 pub fn send(station: Str, bytes: [u8]) -> List<u8> { write_bytes(station, bytes, 100ms).bytes() }
 
+// Returns the next datagram that arrives within the time limit, or nothing.
+pub fn receive(station: Str, limit: Duration) -> List<u8> {
+  write_bytes(station, [], limit).bytes()
+}
+
 // Like `send`, to the server's own port.
 pub fn ask(station: Str, bytes: [u8]) -> List<u8> {
   udp_connect_to(station, scenarios.port)
   send(station, bytes)
+}
+
+// Asks to upload. If that's accepted, it points the station at the upload's port and returns that.
+pub fn try_begin(station: Str, name: Str) -> net.Port? {
+  udp_connect_to(station, scenarios.port)
+  reply = write_bytes(station, write_request(name), 100ms)
+  if reply.bytes() != ack(0) { return none }
+  port = port_of(reply.header("from")) else panic("an address ends with its port")
+  udp_connect_to(station, port)
+  port
+}
+
+pub fn begin(station: Str, name: Str) -> net.Port {
+  try_begin(station, name) else panic("the request wasn't accepted")
+}
+
+// Uploads a whole file with no retries, and returns whether every block was acknowledged.
+pub fn upload(station: Str, name: Str, contents: [u8]) -> Bool {
+  if try_begin(station, name) is none { return false }
+  for index in 0..=contents.size / 512 {
+    number = u16(index + 1)
+    body = contents[index * 512..].first_items(512)
+    if send(station, block(number, body)) != ack(number) { return false }
+  }
+
+  true
+}
+
+// A block's worth of one letter.
+pub fn full(letter: Str) -> Text { letter.repeat(512) }
+
+fn port_of(address: Str) -> net.Port? {
+  (_, digits) = address.cut_last(':')
+  net.Port.of(try (try digits).to_int())
 }

@@ -1,0 +1,118 @@
+// One upload, on a socket of its own, from its first acknowledgment to its last.
+import io
+import tasks
+import ./folder { ProofFolder }
+import ./link { Datagram, Link }
+import ./packet { Refusal }
+import ./progress { Progress }
+import ./proof_name { ProofName }
+
+// How long a station has to send each new block, or to repeat the final one.
+const patience = 30s
+
+// How long to wait for a new block before acknowledging the last one again.
+const reminder_interval = 2s
+
+// The station sent an error, which mustn't be answered.
+data StationGaveUp {}
+
+StationGaveUp is Shown {
+  fn text(self) -> LogLine { "the station gave up" }
+}
+
+pub fn run(station: Link, proofs: ProofFolder, name: ProofName) {
+  progress = store_proof(station, proofs, name) catch e {
+    Log.line("dropped {Text(name)} from {station}: {e}")
+    return match e {
+      Refusal(refusal) => station.refuse(refusal)
+      io.Error(error) => station.refuse(refusal_for(error))
+      StationGaveUp(_) => {}
+    }
+  }
+
+  Log.line("received {Text(name)} from {station}")
+  linger(station, progress)
+}
+
+fn store_proof(station: Link, proofs: ProofFolder, name: ProofName) -> Progress {
+  // This only saves the station's time. What keeps a proof from being replaced is `publish`.
+  if proofs.has(name) { fail Refusal.name_taken }
+
+  draft = proofs.new_draft()
+  var progress = Progress {}
+  while not progress.is_complete {
+    station.acknowledge(progress.blocks)
+    body = next_block(station, progress)
+    draft.write(progress.offset(), body)
+    progress.advance(body.size)
+  }
+
+  proofs.publish(draft, name)
+  station.acknowledge(progress.blocks)
+  progress
+}
+
+// Only a new block ends the wait, so repeats and strays can't keep an upload alive.
+fn next_block(station: Link, progress: Progress) -> List<u8> {
+  deadline = Clock.monotonic() + patience
+  loop {
+    body = tasks.limit_waits(reminder_interval, () => wait_for_block(station, progress))
+    if body is some(bytes) { return bytes }
+    if tasks.is_canceled() { fail Refusal.stopping }
+    if Clock.monotonic() >= deadline { fail Refusal.timed_out }
+    station.acknowledge(progress.blocks)
+  }
+}
+
+// Stays to acknowledge repeats, since the station may not have heard that its proof arrived.
+fn linger(station: Link, progress: Progress) {
+  tasks.limit_waits(patience, () => {
+    while link.receive(station.socket) is :ok(datagram) {
+      // No block is new any more, and no error can take the proof back.
+      _ = handle(station, progress, datagram) catch _ { continue }
+    }
+  })
+}
+
+// Returns none if the wait is interrupted.
+fn wait_for_block(station: Link, progress: Progress) -> List<u8>? {
+  while link.receive(station.socket) is :ok(datagram) {
+    if handle(station, progress, datagram) is some(body) { return body }
+  }
+
+  none
+}
+
+// Returns what a new block holds, and deals with any other datagram.
+fn handle(station: Link, progress: Progress, datagram: Datagram) -> List<u8>? {
+  received = packet.parse(datagram.bytes)
+  if datagram.sender != station.peer {
+    stranger = Link { ..station, peer: datagram.sender }
+    if received.deserves_answer() { stranger.refuse(:unknown_sender) }
+    return none
+  }
+
+  match received {
+    :block(number, body) => match progress.judge(number, body.size) {
+      :new => return body
+      :repeat => station.acknowledge(number)
+      :stray => {}
+      :too_large => fail Refusal.too_large
+    }
+    :error => fail StationGaveUp {}
+    :write_request(_, _) | :read_request | :ack | :malformed | :not_tftp => {
+      fail Refusal.illegal_packet
+    }
+  }
+
+  none
+}
+
+fn refusal_for(error: io.Error) -> Refusal {
+  match error.reason {
+    :exists => :name_taken
+    :full => :disk_full
+    :canceled => :stopping
+    else => :disk_failed
+  }
+}
