@@ -1,4 +1,5 @@
 // Sends and receives datagrams.
+import addr
 import net
 import tasks
 import ./packet { Refusal }
@@ -12,9 +13,11 @@ pub data Datagram { sender: net.Peer, bytes: List<u8> }
 pub data Link { socket: net.SocketId, peer: net.Peer }
 
 pub Link is Shown {
-  fn text(self) -> Text {
-    "{@peer.endpoint() else panic("a UDP sender has an address")}"
-  }
+  fn text(self) -> Text { "{@endpoint()}" }
+}
+
+pub fn Link.endpoint(self) -> addr.Endpoint {
+  @peer.endpoint() else panic("a UDP sender has an address")
 }
 
 // Returns :not_yet if the wait timed out, and :done if it was canceled or the socket failed.

@@ -77,6 +77,31 @@ test "a repeated final block is acknowledged again, and changes nothing" {
   })
 }
 
+test "a repeated request doesn't start a second upload" {
+  with_server(() => {
+    port = begin("ann", "sign.svg")
+    expect ask("ann", write_request("sign.svg")).is_empty()
+    expect receive("ann", 2s) == ack(0) and draft_count() == 1
+
+    udp_connect_to("ann", port)
+    expect send("ann", block(1, full("a"))) == ack(1)
+    expect ask("ann", write_request("sign.svg")).is_empty()
+
+    udp_connect_to("ann", port)
+    expect send("ann", block(2, "b")) == ack(2)
+    expect read_file("proofs/sign.svg") == "{full("a")}b"
+  })
+}
+
+test "an address may have 128 uploads at once, and finished ones don't count" {
+  with_server(() => {
+    _ = tasks.map_index(128, i => begin("station-{i}", "{i}.svg"))
+    expect error_code(ask("ann", write_request("sign.svg"))) == 0
+    expect send("station-0", block(1, "OPEN")) == ack(1)
+    expect upload("ann", "sign.svg", "OPEN")
+  })
+}
+
 test "a stranger can't add to an upload, or end it" {
   with_server(() => {
     udp_connect_to("bo", begin("ann", "sign.svg"))

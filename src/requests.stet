@@ -1,6 +1,7 @@
 // Answers the datagrams that arrive at the server's own port.
 import net
 import tasks
+import ./admission { Upload }
 import ./folder { ProofFolder }
 import ./link { Datagram, Link }
 import ./packet { Packet, Refusal }
@@ -20,6 +21,14 @@ fn answer(caller: Link, bytes: [u8], host: Host, proofs: ProofFolder) {
   request = packet.parse(bytes)
   if not request.deserves_answer() { return }
   name = requested_name(request) catch refusal { return caller.refuse(refusal) }
+  slot = match take admission.ask(Upload { station: caller.endpoint(), name }) {
+    :admitted(slot) => slot
+    :too_many => return caller.refuse(:busy)
+
+    // The upload's next reminder answers it. Acknowledging block 0 here could have a station that
+    // has restarted send a new drawing into the middle of the old one.
+    :repeat => return
+  }
 
   // Each upload gets a port of its own, which is its transfer ID.
   socket = net.listen_udp(host, 0) catch e {
@@ -27,7 +36,10 @@ fn answer(caller: Link, bytes: [u8], host: Host, proofs: ProofFolder) {
     return caller.refuse(:busy)
   }
 
-  transfer.run(Link { ..caller, socket: socket.id() }, proofs, name)
+  station = Link { ..caller, socket: socket.id() }
+  progress = transfer.run(station, proofs, name) else return
+  _ = take slot
+  transfer.linger(station, progress)
 }
 
 fn requested_name(request: Packet) -> ProofName fails Refusal {

@@ -20,18 +20,21 @@ StationGaveUp is Shown {
   fn text(self) -> LogLine { "the station gave up" }
 }
 
-pub fn run(station: Link, proofs: ProofFolder, name: ProofName) {
+// Receives a proof. If that fails, it tells the station why and returns none.
+pub fn run(station: Link, proofs: ProofFolder, name: ProofName) -> Progress? {
   progress = store_proof(station, proofs, name) catch e {
     Log.line("dropped {Text(name)} from {station}: {e}")
-    return match e {
+    match e {
       Refusal(refusal) => station.refuse(refusal)
       io.Error(error) => station.refuse(refusal_for(error))
       StationGaveUp(_) => {}
     }
+
+    return none
   }
 
   Log.line("received {Text(name)} from {station}")
-  linger(station, progress)
+  progress
 }
 
 fn store_proof(station: Link, proofs: ProofFolder, name: ProofName) -> Progress {
@@ -65,7 +68,7 @@ fn next_block(station: Link, progress: Progress) -> List<u8> {
 }
 
 // Stays to acknowledge repeats, since the station may not have heard that its proof arrived.
-fn linger(station: Link, progress: Progress) {
+pub fn linger(station: Link, progress: Progress) {
   tasks.limit_waits(patience, () => {
     while link.receive(station.socket) is :ok(datagram) {
       // No block is new any more, and no error can take the proof back.
