@@ -1,7 +1,7 @@
 // These tests run the real main on a simulated network, disk and clock.
 import server/scenarios {
-  checkpoint, read_file, read_file_bytes, remove_file, send_sigterm, set_disk_fault, udp_connect_to,
-  wait,
+  checkpoint, power_loss, read_file, read_file_bytes, remove_file, send_sigterm, set_disk_fault,
+  start, udp_connect_to, wait,
 }
 import ./stations {
   ack, ask, begin, block, error, error_code, full, receive, send, upload, write_request,
@@ -231,5 +231,89 @@ test "SIGTERM stops the server at once, and it tells the stations whose uploads 
     expect since.exit_codes() == [0] and checkpoint().at - since.at < 1000
     expect error_code(receive("ann", 1s)) == 0 and receive("bo", 1s).is_empty()
     expect draft_count() == 0 and read_file("proofs/done.svg") == "OPEN"
+  })
+}
+
+// A block's number is given by its distance from the next one that the upload needs.
+type Distance = Int where -2 <= it <= 1
+type Step = in_order(Length) | from_station(Distance, Length) | from_stranger(Length)
+
+table Length | size: Size {
+  whole      | 512
+  also_whole | 512
+  one_short  | 511
+  empty      | 0
+}
+
+// There are too few steps for a reminder to fall due among them.
+test "any mix of new, repeated and stray blocks goes as the spec says" (steps: [Step; 12]) {
+  with_server(() => {
+    udp_connect_to("stranger", begin("ann", "sign.svg"))
+    var stored = List<List<u8>>()
+    for index, step in steps {
+      (sender, distance, length) = match step {
+        :in_order(length) => ("ann", 0, length)
+        :from_station(distance, length) => ("ann", Int(distance), length)
+        :from_stranger(length) => ("stranger", 0, length)
+      }
+
+      number = u16.wrap(stored.size + 1 + distance)
+      body = List.filled(length.size, u8(index))
+      reply = send(sender, block(number, body))
+      if sender == "stranger" {
+        expect error_code(reply) == 5
+      } else if distance == 0 and stored.all(earlier => earlier.size == 512) {
+        stored.push(body)
+        expect reply == ack(number)
+      } else if 1 <= number <= stored.size {
+        expect reply == ack(number)
+      } else {
+        expect reply.is_empty()
+      }
+
+      proof = read_file_bytes("proofs/sign.svg")
+      has_ended = stored.any(earlier => earlier.size < 512)
+      expect if has_ended {
+        proof == stored.flat_map(earlier => copy earlier)
+      } else {
+        proof is none
+      }
+    }
+  })
+}
+
+fn drawing(station: Int) -> Text { "{full("{station}")}{full("x")}{station}" }
+
+test "stations that upload at once get their own proofs, and only one gets a contested name" {
+  with_server(() => {
+    names = ["a.svg", "b.svg", "same.svg", "same.svg"]
+    arrived =
+      simulate(only: [], () => tasks.map_index(4, i => upload("station-{i}", names[i], drawing(i))))
+    expect arrived[0] and arrived[1] and arrived[2] != arrived[3]
+    for i in 0..4 {
+      if arrived[i] { expect read_file("proofs/{names[i]}") == drawing(i) }
+    }
+  })
+}
+
+test "whatever fails, a proof is whole or missing, and one that was acknowledged is kept" {
+  with_server(() => {
+    expect upload("bo", "old.svg", "OPEN")
+    arrived = simulate(() => tasks.map_index(2, i => upload("station-{i}", "{i}.svg", drawing(i))))
+
+    // This is checked as reviewers would find the folder now, and again after a power cut.
+    for _ in 0..2 {
+      expect read_file("proofs/old.svg") == "OPEN"
+      for i in 0..2 {
+        proof = read_file("proofs/{i}.svg")
+        expect proof == drawing(i) or (proof is none and not arrived[i])
+      }
+
+      power_loss()
+      start([])
+      expect draft_count() == 0
+    }
+
+    expect upload("cy", "new.svg", "OPEN")
   })
 }
