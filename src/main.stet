@@ -10,6 +10,25 @@ import sockets
 import tasks
 import ./folder
 import ./requests
+import ./transfer
+
+// Nothing here can replace a file, since only new ones are opened for writing, and a rename refuses
+// a name that's taken. Only `discard` removes anything.
+claim never uses files except [
+  files.read,
+  io.make_folders,
+  io.make_private_folders,
+  io.lock,
+  io.create_new,
+  io.File.write_at,
+  io.File.sync,
+  io.rename_new,
+  folder.discard,
+]
+
+// These are the only ways to the folder, so the claims on them cover the whole server.
+claim never uses io.rename_new except [folder.ProofFolder.publish]
+claim never uses folder.ProofFolder.publish except [transfer.store_proof]
 
 // Receives proof drawings over TFTP.
 data Options is cli.Cli {

@@ -1,7 +1,7 @@
 // One upload, on a socket of its own, from its first acknowledgment to its last.
 import io
 import tasks
-import ./folder { ProofFolder }
+import ./folder { Draft, ProofFolder }
 import ./link { Datagram, Link }
 import ./packet { Refusal }
 import ./progress { Progress }
@@ -38,6 +38,40 @@ pub fn run(station: Link, proofs: ProofFolder, name: ProofName) -> Progress? {
 }
 
 fn store_proof(station: Link, proofs: ProofFolder, name: ProofName) -> Progress {
+  // Each block is asked for once, in order, and none is asked for after a short one.
+  claim before next_block(from, progress) {
+    from == station and progress.blocks == Draft.write.calls.size and not has_final_block()
+  }
+
+  // The draft gets just those blocks, each in its place.
+  claim before Draft.write(_, at, bytes) {
+    last next_block returned body
+      and bytes == body
+      and next_block.calls.size == Draft.write.calls.size + 1
+      and at == 512 * Draft.write.calls.size
+  }
+
+  // Nobody sees half a drawing.
+  claim before ProofFolder.publish(_, _, published) {
+    published == name
+      and has_final_block()
+      and Draft.write.calls.size == next_block.calls.size
+      and Draft.write never failed
+  }
+
+  // Only what's stored is acknowledged, and the final block only once the proof is in the folder.
+  claim before Link.acknowledge(_, number) {
+    number <= Draft.write.calls.size
+      and Draft.write never failed
+      and (not has_final_block() or ProofFolder.publish returned _)
+  }
+
+  claim if succeeds {
+    ProofFolder.publish returned _
+      and result.is_complete
+      and result.blocks == Draft.write.calls.size
+  }
+
   // This only saves the station's time. What keeps a proof from being replaced is `publish`.
   if proofs.has(name) { fail Refusal.name_taken }
 
@@ -55,8 +89,28 @@ fn store_proof(station: Link, proofs: ProofFolder, name: ProofName) -> Progress 
   progress
 }
 
+spec fn has_final_block() -> Bool {
+  any next_block returned body { body.size < 512 }
+}
+
+// Whether the station sent this datagram, and it's the block with this number.
+spec fn is_block(datagram: Datagram, station: Link, number: Int) -> Bool {
+  bytes = datagram.bytes
+  datagram.sender == station.peer
+    and 4 <= bytes.size <= 516
+    and bytes[0] == 0
+    and bytes[1] == 3
+    and Int(bytes[2]) * 256 + bytes[3] == number
+}
+
 // Only a new block ends the wait, so repeats and strays can't keep an upload alive.
 fn next_block(station: Link, progress: Progress) -> List<u8> {
+  claim if succeeds {
+    any link.receive returned :ok(datagram) {
+      is_block(datagram, station, Int(progress.blocks) + 1) and result == datagram.bytes[4..]
+    }
+  }
+
   deadline = Clock.monotonic() + patience
   loop {
     body = tasks.limit_waits(reminder_interval, () => wait_for_block(station, progress))
@@ -88,6 +142,18 @@ fn wait_for_block(station: Link, progress: Progress) -> List<u8>? {
 
 // Returns what a new block holds, and deals with any other datagram.
 fn handle(station: Link, progress: Progress, datagram: Datagram) -> List<u8>? {
+  // A repeat is acknowledged again, even after the final block, and nothing else is.
+  claim every number in 1..=progress.blocks {
+    if is_block(datagram, station, number) { Link.acknowledge(station, number) called }
+  }
+
+  claim before Link.acknowledge(_, number) {
+    1 <= number <= progress.blocks and is_block(datagram, station, number)
+  }
+
+  // A stranger can't add to an upload, or end it.
+  claim if datagram.sender != station.peer { succeeds and result is none }
+
   received = packet.parse(datagram.bytes)
   if datagram.sender != station.peer {
     stranger = Link { ..station, peer: datagram.sender }
