@@ -1,0 +1,61 @@
+#!/bin/sh
+# Runs the built server against a real TFTP client, on real sockets and a real disk.
+set -e
+
+if ! curl --version 2>/dev/null | grep -qw tftp; then
+  echo "this needs a curl that speaks TFTP" > "$SKIP_FILE"
+  exit 0
+fi
+
+"$PROGRAM" --listen "127.0.0.1:$PORT" --folder proofs > output 2> log &
+server=$!
+trap 'kill $server 2>/dev/null || true' EXIT
+for _ in $(seq 100); do
+  if grep -q listening output; then break; fi
+  sleep 0.1
+done
+
+url="tftp://127.0.0.1:$PORT"
+upload() { curl --silent --max-time 100 --upload-file "$1" "$url/$2"; }
+
+# Runs a command, and expects this exit code.
+exits_with() {
+  expected=$1
+  shift
+  code=0
+  "$@" || code=$?
+  [ "$code" -eq "$expected" ] || { echo "$*: exited with $code, not $expected"; exit 1; }
+}
+
+# curl 7.88 goes on sending after a final block that's numbered 65,535, so this stops one block short
+# of the limit. largest.stet sends the largest proof.
+for size in 0 511 512 513 33553407; do
+  head -c $size /dev/urandom > drawing
+  upload drawing $size.svg
+  cmp drawing proofs/$size.svg
+done
+
+# curl's exit codes for TFTP's errors are 69 for 2, 70 for 3, 71 for 4 and 73 for 6.
+head -c 33553920 /dev/urandom > drawing
+exits_with 70 upload drawing too-large.svg
+exits_with 73 upload drawing 0.svg
+exits_with 69 upload drawing ..%2Foutside.svg
+exits_with 71 curl --silent --max-time 100 "$url/511.svg"
+[ ! -e proofs/too-large.svg ]
+[ ! -s proofs/0.svg ]
+[ ! -e outside.svg ]
+
+stations=""
+for station in $(seq 100); do
+  head -c 100000 /dev/urandom > drawing-$station
+  upload drawing-$station station-$station.svg &
+  stations="$stations $!"
+done
+for station in $stations; do wait $station; done
+for station in $(seq 100); do cmp drawing-$station proofs/station-$station.svg; done
+
+exits_with 1 "$PROGRAM" --listen "127.0.0.1:$((PORT + 1))" --folder proofs
+
+kill $server
+wait $server
+[ -z "$(ls -A proofs/.incoming)" ]
