@@ -54,7 +54,8 @@ done
 for station in $stations; do wait $station; done
 for station in $(seq 100); do cmp drawing-$station proofs/station-$station.svg; done
 
-exits_with 1 "$PROGRAM" --listen "127.0.0.1:$((PORT + 1))" --folder proofs
+exits_with 1 "$PROGRAM" --listen "127.0.0.1:$((PORT + 1))" --folder proofs 2> second
+grep -q "another server" second
 
 kill $server
 wait $server
