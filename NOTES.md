@@ -13,3 +13,18 @@
 5. An upload never overwrites another proof.
 6. An upload never lands outside the folder.
 7. A stray packet or an abandoned upload doesn't spoil anyone's upload, and leaves nothing behind.
+
+## Other rules
+- A name is 1 to 255 bytes of UTF-8, with no slash, backslash, leading dot, control character or change of text direction. Any other gets error 2.
+- A name that anything in the folder already has gets error 6. If two stations upload one name, the first to finish gets it, and the other gets error 6 at its final block.
+- A full disk or a proof that's too large gets error 3. Any other failure of the disk gets error 0, and may leave the whole proof in the folder if it came at the very end.
+- A block from another address or port gets error 5, as does one sent to the server's own port. Block 0, or one that's ahead of its turn, is ignored.
+- An error from the station ends its upload. So does any other packet of its own that isn't a block of at most 512 bytes, which gets error 4.
+- Nobody gets an answer to an error, and a sender with no upload gets none to a datagram that isn't TFTP.
+- While it waits for a block, the server repeats its last acknowledgment every 2 seconds. Only a new block starts the 30 seconds again.
+- A repeated request for an unfinished upload starts nothing, and is answered by that next reminder.
+- A repeated final block is acknowledged for 30 seconds, unless the server stops first. A station that then starts again gets error 6, and its proof is there.
+- One address may have 128 unfinished uploads, and gets error 0 for more.
+- The server holds at most half as many uploads as it may open files, counting those that finished in the last 30 seconds. Further requests wait.
+- A shutdown drops unfinished uploads with error 0.
+- The folder is created if it's missing, and only one server may use it at a time. Drafts that a crash left are removed at the next start.
