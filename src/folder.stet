@@ -34,12 +34,25 @@ pub fn ProofFolder.new_draft(self) -> Draft fails io.Error {
   Draft { path, file: io.create_new(path, replacing: none) }
 }
 
-pub fn Draft.write(self, at: Size, bytes: [u8]) fails io.Error { @file.write_at(at, bytes) }
+pub fn Draft.write(self, at: Size, bytes: [u8]) fails io.Error {
+  claim before io.File.write_at(file, offset, written) {
+    file.name == @file.name and offset == at and written == bytes
+  }
+
+  claim if succeeds {
+    io.File.write_at returned _ and io.File.write_at.calls.size == 1
+  }
+
+  @file.write_at(at, bytes)
+}
 
 // Gives the draft its name, durably. Fails with :exists if anything has that name by now.
 pub fn ProofFolder.publish(self, take draft: Draft, name: ProofName) fails io.Error {
   // A draft is on the disk before it can be seen.
-  claim before io.rename_new(_, _, _) { io.File.sync returned _ }
+  claim before io.rename_new(from, _, _) {
+    from == draft.path and any io.File.sync(file) returned _ { file.name == draft.file.name }
+  }
+
   claim if succeeds { io.rename_new(durable: true) returned _ }
 
   draft.file.sync()

@@ -30,7 +30,14 @@ pub fn receive(socket: net.SocketId) -> tasks.Next<Datagram> {
   }
 }
 
-pub fn Link.acknowledge(self, number: u16) { @send(packet.ack_bytes(number)) }
+pub fn Link.acknowledge(self, number: u16) {
+  claim Udp.reply called
+  claim before Udp.reply(_, to, bytes) {
+    to == @peer and bytes.size == 4 and bytes.be16(0) == 4 and bytes.be16(2) == number
+  }
+
+  @send(packet.ack_bytes(number))
+}
 
 pub fn Link.refuse(self, refusal: Refusal) { @send(packet.error_bytes(refusal)) }
 

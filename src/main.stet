@@ -27,6 +27,8 @@ claim never uses files except [
 ]
 
 // These are the only ways to the folder, so the claims on them cover the whole server.
+claim never uses io.File.write_at except [folder.Draft.write]
+claim never uses folder.Draft.write except [transfer.store_proof]
 claim never uses io.rename_new except [folder.ProofFolder.publish]
 claim never uses folder.ProofFolder.publish except [transfer.store_proof]
 
