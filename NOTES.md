@@ -28,3 +28,5 @@
 - The server holds at most half as many uploads as it may open files, counting those that finished in the last 30 seconds. Further requests wait.
 - A shutdown drops unfinished uploads with error 0.
 - The folder is created if it's missing, and only one server may use it at a time. Drafts that a crash left are removed at the next start.
+- A draft is a regular file in `.incoming` that's named by a UUID. Anything else there is left alone.
+- If `.incoming` is a symbolic link, the server doesn't start. If it becomes one later, uploads get error 0 until it's removed.

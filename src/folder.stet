@@ -1,37 +1,52 @@
 // The shared folder. An upload is written as a draft in a private subfolder, and gets its name by a
 // rename, so the proof appears whole or not at all.
+//
+// Other people can write to the folder too. So files in it are reached through an `io.Folder`,
+// which follows no symbolic link.
 import io
-import uuid
+import uuid { Uuid }
 import ./proof_name { ProofName }
+
+// The drafts are inside the folder because a rename can't cross disks.
+const drafts = ".incoming"
 
 pub type ProofFolder { root: Path }
 
 // A draft that isn't published is removed when it's dropped, however its upload ends.
-pub unique type Draft { path: Path, file: io.File } cleanup discard(path)
+pub unique type Draft { root: Path, id: Uuid, file: io.File } cleanup discard(root, id)
 
 // Creates the folder if it's missing, and removes the drafts that a crash left. Keep the lock while
 // the folder is in use, or a second server would remove this one's drafts too.
 pub fn open(root: Path) -> (ProofFolder, io.Lock) fails io.Error {
-  folder = ProofFolder { root }
   io.make_folders(root)
-  io.make_private_folders(folder.drafts())
-  lock = io.lock(folder.drafts(), wait: 0s)
-  for name in io.list_names(folder.drafts()) { discard("{folder.drafts()}/{name}") }
-  (folder, lock)
+  folder = io.Folder.open_to_edit(root)
+  make_drafts_folder(root)
+  lock = io.lock("{root}/{drafts}", wait: 0s)
+  for entry in folder.list(drafts) {
+    if entry.stat.kind is :file and uuid.parse(entry.name) is some(id) { discard(root, id) }
+  }
+
+  (ProofFolder { root }, lock)
 }
 
-// The drafts are inside the folder because a rename can't cross disks.
-fn ProofFolder.drafts(self) -> Path { "{@root}/.incoming" }
+fn make_drafts_folder(root: Path) fails io.Error {
+  path: Path = "{root}/{drafts}"
+  if io.stat_no_follow(path)?.kind == :link { fail io.error(path, :link) }
+  io.make_private_folders(path, durable: false)
+}
 
-fn ProofFolder.path_of(self, name: ProofName) -> Path { "{@root}/{Text(name)}" }
+fn draft_path(id: Uuid) -> Text { "{drafts}/{id}" }
 
-pub fn ProofFolder.has(self, name: ProofName) -> Bool fails io.Error { io.exists(@path_of(name)) }
+pub fn ProofFolder.has(self, name: ProofName) -> Bool fails io.Error {
+  io.exists("{@root}/{Text(name)}")
+}
 
 pub fn ProofFolder.new_draft(self) -> Draft fails io.Error {
   // Somebody who tidies the shared folder may have removed it.
-  io.make_private_folders(@drafts(), durable: false)
-  path: Path = "{@drafts()}/{uuid.v4(Random.bytes(16))}"
-  Draft { path, file: io.create_new(path, replacing: none) }
+  make_drafts_folder(@root)
+  id = uuid.v4(Random.bytes(16))
+  file = io.Folder.open_to_edit(@root).create_new(draft_path(id), replacing: none)
+  Draft { root: @root, id, file }
 }
 
 pub fn Draft.write(self, at: Size, bytes: [u8]) fails io.Error {
@@ -49,18 +64,21 @@ pub fn Draft.write(self, at: Size, bytes: [u8]) fails io.Error {
 // Gives the draft its name, durably. Fails with :exists if anything has that name by now.
 pub fn ProofFolder.publish(self, take draft: Draft, name: ProofName) fails io.Error {
   // A draft is on the disk before it can be seen.
-  claim before io.rename_new(from, _, _) {
-    from == draft.path and any io.File.sync(file) returned _ { file.name == draft.file.name }
+  claim before io.Folder.rename_new(_, from, _, _, _) {
+    from == draft_path(draft.id)
+      and any io.File.sync(file) returned _ { file.name == draft.file.name }
   }
 
-  claim if succeeds { io.rename_new(durable: true) returned _ }
+  claim if succeeds { io.Folder.rename_new(durable: true) returned _ }
 
   draft.file.sync()
-  io.rename_new(draft.path, @path_of(name))
+  io.Folder.open_to_edit(@root).rename_new(draft_path(draft.id), Text(name))
   draft.cancel_cleanup()
 }
 
 // If this fails, the next start removes the draft.
-fn discard(path: Path) {
-  io.remove(path) catch e { Log.line("couldn't remove a draft: {e}") }
+fn discard(root: Path, id: Uuid) {
+  io.Folder.open_to_edit(root).remove(draft_path(id)) catch e {
+    Log.line("couldn't remove a draft: {e}")
+  }
 }

@@ -3,6 +3,8 @@ import system { FakeDisk }
 
 with Fs, Disk, FileInfo, FileControl = FakeDisk.new()
 
+const old_draft = "316f7b39-bfe7-4597-8c83-9d94c390cf82"
+
 fn sign() -> ProofName { ProofName.read("sign.svg") else panic("it's a plain name") }
 
 fn draft_of(folder: ProofFolder, text: Str) -> Draft {
@@ -48,10 +50,36 @@ test "a draft that's dropped is removed" {
 }
 
 test "opening the folder removes old drafts, and nothing else" {
-  Fs.files["proofs/.incoming/left"] = "OP"
-  Fs.files["proofs/sign.svg"] = "OPEN"
+  kept = each("sign.svg", old_draft, ".incoming/notes.txt", ".incoming/{old_draft}.svg")
+  Fs.files["proofs/.incoming/{old_draft}"] = "OP"
+  Fs.files["proofs/{kept}"] = "OPEN"
   _ = open("proofs")
-  expect not has_drafts() and io.read_text("proofs/sign.svg") == "OPEN"
+  expect Fs.files.keys() == ["proofs/{kept}"]
+}
+
+test "a link in place of the drafts' subfolder stops the start, and nothing is removed" {
+  Fs.files["proofs/sub/sign.svg"] = "OPEN"
+  Fs.files["proofs/sub/{old_draft}"] = "OPEN"
+  Fs.files["proofs/{old_draft}"] = "OPEN"
+  Fs.files["outside/{old_draft}"] = "OPEN"
+  file_details.make_symlink(each<Path>("sub", ".", "../outside", "nowhere"), "proofs/.incoming")
+  expect open("proofs") fails io.Error { reason: :link, .. }
+  expect Fs.files.size == 4
+}
+
+test "a link that's put there during an upload isn't followed" {
+  (folder, _lock) = open("proofs")
+  draft = draft_of(folder, "OPEN")
+
+  // Somebody else's file is now where the draft's path leads.
+  [name] = io.list_names("proofs/.incoming") else panic("there's one draft")
+  io.rename("proofs/.incoming", "proofs/moved")
+  Fs.files["proofs/sub/{name}"] = "CLOSED"
+  file_details.make_symlink("sub", "proofs/.incoming")
+
+  expect folder.publish(draft, sign()) fails io.Error { reason: :link, .. }
+  expect folder.new_draft() fails io.Error { reason: :link, .. }
+  expect io.list_names("proofs/sub") == [name] and not folder.has(sign())
 }
 
 test "a second server can't open the folder, and leaves the drafts alone" {

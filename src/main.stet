@@ -13,24 +13,26 @@ import ./requests
 import ./transfer
 
 // Nothing here can replace a file, since only new ones are opened for writing, and a rename refuses
-// a name that's taken. Only `discard` removes anything.
+// a name that's taken.
 claim never uses files except [
   files.read,
   io.make_folders,
   io.make_private_folders,
   io.lock,
-  io.create_new,
+  io.Folder.open_to_edit,
+  io.Folder.create_new,
   io.File.write_at,
   io.File.sync,
-  io.rename_new,
-  folder.discard,
+  io.Folder.rename_new,
+  io.Folder.remove,
 ]
 
 // These are the only ways to the folder, so the claims on them cover the whole server.
 claim never uses io.File.write_at except [folder.Draft.write]
 claim never uses folder.Draft.write except [transfer.store_proof]
-claim never uses io.rename_new except [folder.ProofFolder.publish]
+claim never uses io.Folder.rename_new except [folder.ProofFolder.publish]
 claim never uses folder.ProofFolder.publish except [transfer.store_proof]
+claim never uses io.Folder.remove except [folder.discard]
 
 // Receives proof drawings over TFTP.
 data Options is cli.Cli {
