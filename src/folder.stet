@@ -20,8 +20,10 @@ pub unique type Draft { root: Path, id: Uuid, file: io.File } cleanup discard(ro
 pub fn open(root: Path) -> (ProofFolder, io.Lock) fails io.Error {
   io.make_folders(root)
   folder = io.Folder.open_to_edit(root)
+
+  // The lock is on the folder itself, since anything inside it could be removed, lock and all.
+  lock = folder.lock(wait: 0s)
   make_drafts_folder(root)
-  lock = io.lock("{root}/{drafts}", wait: 0s)
   for entry in folder.list(drafts) {
     if entry.stat.kind is :file and uuid.parse(entry.name) is some(id) { discard(root, id) }
   }

@@ -18,7 +18,7 @@ claim never uses files except [
   files.read,
   io.make_folders,
   io.make_private_folders,
-  io.lock,
+  io.Folder.lock,
   io.Folder.open_to_edit,
   io.Folder.create_new,
   io.File.write_at,

@@ -1,4 +1,5 @@
 // These tests run the real main on a simulated network, disk and clock.
+import file_details
 import server/scenarios {
   checkpoint, power_loss, read_file, read_file_bytes, remove_file, send_sigterm, set_disk_fault,
   start, udp_connect_to, wait,
@@ -231,6 +232,32 @@ test "SIGTERM stops the server at once, and it tells the stations whose uploads 
     expect since.exit_codes() == [0] and checkpoint().at - since.at < 1000
     expect error_code(receive("ann", 1s)) == 0 and receive("bo", 1s).is_empty()
     expect draft_count() == 0 and read_file("proofs/done.svg") == "OPEN"
+  })
+}
+
+// Whether another server that's started on this folder gives way to the running one.
+fn keeps_out_second_server(folder: Str = "proofs") -> Bool {
+  second = scenarios.start_command("--listen 127.0.0.1:8099 --folder {folder}")
+  second.wait_for_exit(1s) == 1 and second.stderr().contains("another server is using")
+}
+
+test "a second server is kept out, however it spells the folder" {
+  spelling = each("proofs", "./proofs/", "proofs/../proofs", "alias")
+  with_server(() => {
+    file_details.make_symlink("proofs", "alias")
+    expect keeps_out_second_server(spelling)
+  })
+}
+
+test "a second server is kept out after somebody removes the drafts' subfolder" {
+  with_server(() => {
+    io.remove_tree("proofs/.incoming")
+    expect keeps_out_second_server()
+
+    _ = begin("ann", "sign.svg")
+    expect keeps_out_second_server()
+    expect send("ann", block(1, "OPEN")) == ack(1)
+    expect read_file("proofs/sign.svg") == "OPEN"
   })
 }
 
