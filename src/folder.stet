@@ -5,6 +5,7 @@
 // which follows no symbolic link.
 import io
 import uuid { Uuid }
+import ./folder_lock
 import ./proof_name { ProofName }
 
 // The drafts are inside the folder because a rename can't cross disks.
@@ -15,20 +16,18 @@ pub type ProofFolder { root: Path }
 // A draft that isn't published is removed when it's dropped, however its upload ends.
 pub unique type Draft { root: Path, id: Uuid, file: io.File } cleanup discard(root, id)
 
-// Creates the folder if it's missing, and removes the drafts that a crash left. Keep the lock while
-// the folder is in use, or a second server would remove this one's drafts too.
-pub fn open(root: Path) -> (ProofFolder, io.Lock) fails io.Error {
+// Creates the folder if it's missing, and removes the drafts that a crash left. Fails with :busy if
+// another server is using it.
+pub fn open(root: Path) -> ProofFolder fails io.Error {
   io.make_folders(root)
   folder = io.Folder.open_to_edit(root)
-
-  // The lock is on the folder itself, since anything inside it could be removed, lock and all.
-  lock = folder.lock(wait: 0s)
+  folder_lock.acquire(folder)
   make_drafts_folder(root)
   for entry in folder.list(drafts) {
     if entry.stat.kind is :file and uuid.parse(entry.name) is some(id) { discard(root, id) }
   }
 
-  (ProofFolder { root }, lock)
+  ProofFolder { root }
 }
 
 fn make_drafts_folder(root: Path) fails io.Error {
@@ -44,10 +43,14 @@ pub fn ProofFolder.has(self, name: ProofName) -> Bool fails io.Error {
 }
 
 pub fn ProofFolder.new_draft(self) -> Draft fails io.Error {
-  // Somebody who tidies the shared folder may have removed it.
+  // Somebody who tidies up may have removed or replaced the folder, or the drafts' subfolder.
+  if not folder_lock.is_on(io.stat(@root)) { io.make_folders(@root) }
+  folder = io.Folder.open_to_edit(@root)
+  if not folder_lock.is_on(folder.stat()) { folder_lock.acquire(folder) }
   make_drafts_folder(@root)
+
   id = uuid.v4(Random.bytes(16))
-  file = io.Folder.open_to_edit(@root).create_new(draft_path(id), replacing: none)
+  file = folder.create_new(draft_path(id), replacing: none)
   Draft { root: @root, id, file }
 }
 

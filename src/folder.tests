@@ -16,7 +16,7 @@ fn draft_of(folder: ProofFolder, text: Str) -> Draft {
 fn has_drafts() -> Bool { not io.list_names("proofs/.incoming").is_empty() }
 
 test "a draft appears only when it's published, and then outlasts a power cut" {
-  (folder, _lock) = open("proofs")
+  folder = open("proofs")
   draft = draft_of(folder, "OPEN")
   expect not folder.has(sign())
 
@@ -28,7 +28,7 @@ test "a draft appears only when it's published, and then outlasts a power cut" {
 }
 
 test "a draft can't replace a proof that arrived in the meantime" {
-  (folder, _lock) = open("proofs")
+  folder = open("proofs")
   late = draft_of(folder, "CLOSED")
   folder.publish(draft_of(folder, "OPEN"), sign())
   expect folder.publish(late, sign()) fails io.Error { reason: :exists, .. }
@@ -36,7 +36,7 @@ test "a draft can't replace a proof that arrived in the meantime" {
 }
 
 test "a link in the folder can't lead a proof out of it" {
-  (folder, _lock) = open("proofs")
+  folder = open("proofs")
   file_details.make_symlink("../outside", "proofs/sign.svg")
   expect folder.has(sign())
   expect folder.publish(draft_of(folder, "OPEN"), sign()) fails io.Error { reason: :exists, .. }
@@ -44,7 +44,7 @@ test "a link in the folder can't lead a proof out of it" {
 }
 
 test "a draft that's dropped is removed" {
-  (folder, _lock) = open("proofs")
+  folder = open("proofs")
   _ = draft_of(folder, "OPEN")
   expect not has_drafts()
 }
@@ -68,7 +68,7 @@ test "a link in place of the drafts' subfolder stops the start, and nothing is r
 }
 
 test "a link that's put there during an upload isn't followed" {
-  (folder, _lock) = open("proofs")
+  folder = open("proofs")
   draft = draft_of(folder, "OPEN")
 
   // Somebody else's file is now where the draft's path leads.
@@ -83,14 +83,14 @@ test "a link that's put there during an upload isn't followed" {
 }
 
 test "a second server can't open the folder, and leaves the drafts alone" {
-  (folder, _lock) = open("proofs")
+  folder = open("proofs")
   _draft = draft_of(folder, "OPEN")
   expect open("proofs") fails io.Error { reason: :busy, .. }
   expect has_drafts()
 }
 
 test "uploads go on after somebody removes the drafts' subfolder" {
-  (folder, _lock) = open("proofs")
+  folder = open("proofs")
   io.remove_tree("proofs/.incoming")
   folder.publish(draft_of(folder, "OPEN"), sign())
   expect folder.has(sign())

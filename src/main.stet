@@ -43,7 +43,7 @@ data Options is cli.Cli {
 // The exit code is 0 after SIGTERM, 2 for a bad option, and 1 for any other failure.
 fn main() -> u8 {
   Options { listen: address, folder: root } = cli.read<Options>("proof-drop")
-  (proofs, _lock) = folder.open(root.path()) catch io.Error { reason: :busy, .. } {
+  proofs = folder.open(root.path()) catch io.Error { reason: :busy, .. } {
     return io.report(1, "proof-drop: another server is using {root}")
   }
 

@@ -261,6 +261,38 @@ test "a second server is kept out after somebody removes the drafts' subfolder" 
   })
 }
 
+fn mode_of(path: Path) -> Int? { file_details.metadata(path, follow: false)?.mode }
+
+test "a folder that's moved away is made again, durably, and a second server is kept out of it" {
+  with_server(() => {
+    io.rename("proofs", "archive")
+    arrived = simulate(only: [], () => tasks.map_index(3, i => upload("{i}", "{i}.svg", "OPEN")))
+    expect arrived == [true, true, true] and keeps_out_second_server()
+
+    // Reviewers can open it, as they could the old one.
+    expect mode_of("proofs") == mode_of("archive")
+
+    power_loss()
+    for i in 0..3 { expect read_file("proofs/{i}.svg") == "OPEN" }
+  })
+}
+
+test "a server stays out of a new folder that another has taken, until that one stops" {
+  with_server(() => {
+    _ = begin("ann", "early.svg")
+    io.rename("proofs", "archive")
+    second = scenarios.start_command("--listen 127.0.0.1:8099 --folder proofs")
+    expect second.wait_for_exit(1s) is none
+
+    expect error_code(send("ann", block(1, "OPEN"))) == 0
+    expect error_code(ask("bo", write_request("late.svg"))) == 0
+    expect io.list_names("proofs") == [".incoming"] and io.list_names("archive") == [".incoming"]
+
+    second.signal(:term)
+    expect second.wait_for_exit(1s) == 0 and upload("bo", "late.svg", "OPEN")
+  })
+}
+
 // A block's number is given by its distance from the next one that the upload needs.
 type Distance = Int where -2 <= it <= 1
 type Step = in_order(Length) | from_station(Distance, Length) | from_stranger(Length)
