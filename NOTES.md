@@ -25,7 +25,7 @@
 - A repeated request for an unfinished upload starts nothing, and is answered by that next reminder.
 - A repeated final block is acknowledged for 30 seconds, unless the server stops first. A station that then starts again gets error 6, and its proof is there.
 - One address may have 128 unfinished uploads, and gets error 0 for more.
-- The server holds at most half as many uploads as it may open files, counting those that finished in the last 30 seconds. Further requests wait.
+- The server holds a little under half as many uploads as it may open files (464 for 1,024), or one for each 128 KB of a memory limit if that's fewer. Those that finished in the last 30 seconds count. Further requests wait, and are served in order. If the system's queue for the port overflows, the request is lost and its station has to repeat it.
 - A shutdown drops unfinished uploads with error 0.
 - The folder is created if it's missing, and only one server may use it at a time. Drafts that a crash left are removed at the next start.
 - A draft is a regular file in `.incoming` that's named by a UUID. Anything else there is left alone.

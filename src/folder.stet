@@ -3,7 +3,10 @@
 //
 // Other people can write to the folder too. So files in it are reached through an `io.Folder`,
 // which follows no symbolic link.
+//
+// capacity.stet relies on an upload having at most one file open here whenever it waits.
 import io
+import tasks
 import uuid { Uuid }
 import ./folder_lock
 import ./proof_name { ProofName }
@@ -74,16 +77,31 @@ pub fn ProofFolder.publish(self, take draft: Draft, name: ProofName) fails io.Er
       and any io.File.sync(file) returned _ { file.name == draft.file.name }
   }
 
-  claim if succeeds { io.Folder.rename_new(durable: true) returned _ }
+  // So is its new name, before anybody is told that it arrived.
+  claim if succeeds { io.Folder.rename_new returned _ }
+  claim if succeeds {
+    after io.Folder.rename_new(renamed_in, _, _, _, _) returned _ {
+      any io.Folder.sync(synced, below) returned _ {
+        synced.name == renamed_in.name and below == ""
+      }
+    }
+  }
 
   draft.file.sync()
-  io.Folder.open_to_edit(@root).rename_new(draft_path(draft.id), Text(name))
+
+  // A durable rename would keep several files open while it waits, and a full server has none to
+  // spare. So the folder is synced afterward, once the draft is closed.
+  folder = io.Folder.open_to_edit(@root)
+  folder.rename_new(draft_path(draft.id), Text(name), durable: false)
   draft.cancel_cleanup()
+
+  // The proof can be seen by now, so a shutdown waits for this.
+  tasks.uncanceled(forever, () => folder.sync())
 }
 
-// If this fails, the next start removes the draft.
+// If this fails, or a power cut undoes it, the next start removes the draft.
 fn discard(root: Path, id: Uuid) {
-  io.Folder.open_to_edit(root).remove(draft_path(id)) catch e {
+  io.Folder.open_to_edit(root).remove(draft_path(id), durable: false) catch e {
     Log.line("couldn't remove a draft: {e}")
   }
 }

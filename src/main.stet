@@ -24,6 +24,7 @@ claim never uses files except [
   io.File.write_at,
   io.File.sync,
   io.Folder.rename_new,
+  io.Folder.sync,
   io.Folder.remove,
 ]
 

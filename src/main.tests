@@ -4,15 +4,17 @@ import server/scenarios {
   checkpoint, power_loss, read_file, read_file_bytes, remove_file, send_sigterm, set_disk_fault,
   start, udp_connect_to, wait,
 }
+import unix
 import ./stations {
-  ack, ask, begin, block, error, error_code, full, receive, send, upload, write_request,
+  ack, ask, begin, block, error, error_code, full, is_accepted_within, receive, send, upload,
+  write_request,
 }
 
 with scenarios
 
-fn with_server(scene: fn()) {
-  scenarios.run(main, settings: ["--listen", "127.0.0.1:8090", "--folder", "proofs"], scene)
-}
+const server_options = ["--listen", "127.0.0.1:8090", "--folder", "proofs"]
+
+fn with_server(scene: fn()) { scenarios.run(main, settings: server_options, scene) }
 
 fn draft_count() -> Int { io.list_names("proofs/.incoming").size }
 
@@ -100,6 +102,92 @@ test "an address may have 128 uploads at once, and finished ones don't count" {
     expect error_code(ask("ann", write_request("sign.svg"))) == 0
     expect send("station-0", block(1, "OPEN")) == ack(1)
     expect upload("ann", "sign.svg", "OPEN")
+  })
+}
+
+// With 40 open files, the server holds three uploads.
+fn with_room_for_three(scene: fn()) {
+  scenarios.run(() => {
+    _ = ProcessControl.set_resource_limit(:files, 40, 40)
+    main()
+  }, settings: server_options, scene)
+}
+
+// Like `send`, but passes over the reminders that have piled up.
+fn send_after_reminders(station: Str, bytes: [u8], stored: u16) -> List<u8> {
+  var reply = send(station, bytes)
+  while reply == ack(stored) { reply = receive(station, 100ms) }
+  reply
+}
+
+test "a full server has requests wait, and serves them in order as uploads end" {
+  with_room_for_three(() => {
+    for station in ["ann", "bo", "cy"] { _ = begin(station, "{station}.svg") }
+    for station in ["di", "ed"] {
+      expect ask(station, write_request("{station}.svg")).is_empty()
+    }
+
+    expect draft_count() == 3
+
+    expect send("ann", error(0)).is_empty()
+    expect is_accepted_within("di", 100ms) and not is_accepted_within("ed", 100ms)
+    expect send("bo", error(0)).is_empty()
+    expect is_accepted_within("ed", 100ms)
+
+    for station in ["cy", "di", "ed"] {
+      expect send(station, block(1, station)) == ack(1)
+      expect read_file("proofs/{station}.svg") == station
+    }
+  })
+}
+
+test "a finished or abandoned upload gives up its place after 30 seconds, and a slow one goes on" {
+  with_room_for_three(() => {
+    expect upload("finished", "finished.svg", "OPEN")
+    for station in ["abandoned", "slow"] { _ = begin(station, "{station}.svg") }
+    for station in ["di", "ed"] {
+      expect ask(station, write_request("{station}.svg")).is_empty()
+    }
+
+    expect not is_accepted_within("di", 28s)
+    expect send("finished", block(1, "OPEN")) == ack(1)
+    expect send_after_reminders("slow", block(1, full("a")), stored: 0) == ack(1)
+
+    for station in ["di", "ed"] {
+      expect is_accepted_within(station, 2s) and send(station, block(1, station)) == ack(1)
+    }
+
+    expect send_after_reminders("slow", block(2, "b"), stored: 1) == ack(2)
+    expect read_file("proofs/slow.svg") == "{full("a")}b" and draft_count() == 0
+    expect io.list_names("proofs") == [".incoming", "di.svg", "ed.svg", "finished.svg", "slow.svg"]
+  })
+}
+
+test "a request that was repeated while it waited starts one upload, and doesn't spoil it" {
+  with_room_for_three(() => {
+    for station in ["ann", "bo", "cy"] { _ = begin(station, "{station}.svg") }
+    for _ in 0..3 { expect ask("di", write_request("di.svg")).is_empty() }
+    expect send("ann", error(0)).is_empty() and is_accepted_within("di", 100ms)
+    expect send("di", block(1, full("a"))) == ack(1)
+
+    // The server reads the repeats now, and they don't keep the place that has come free.
+    expect send("bo", error(0)).is_empty() and draft_count() == 2
+    expect upload("ed", "ed.svg", "OPEN")
+    expect send("di", block(2, "b")) == ack(2)
+    expect read_file("proofs/di.svg") == "{full("a")}b"
+  })
+}
+
+test "SIGTERM stops a full server at once" {
+  with_room_for_three(() => {
+    for station in ["ann", "bo", "cy"] { _ = begin(station, "{station}.svg") }
+    expect ask("di", write_request("di.svg")).is_empty()
+
+    since = checkpoint()
+    send_sigterm()
+    expect since.exit_codes() == [0] and checkpoint().at - since.at < 1000
+    for station in ["ann", "bo", "cy"] { expect error_code(receive(station, 1s)) == 0 }
+    expect receive("di", 1s).is_empty() and draft_count() == 0
   })
 }
 
@@ -232,6 +320,28 @@ test "SIGTERM stops the server at once, and it tells the stations whose uploads 
     expect since.exit_codes() == [0] and checkpoint().at - since.at < 1000
     expect error_code(receive("ann", 1s)) == 0 and receive("bo", 1s).is_empty()
     expect draft_count() == 0 and read_file("proofs/done.svg") == "OPEN"
+  })
+}
+
+test "a station whose final block meets a shutdown is told truly whether its proof arrived" {
+  delay = each(0ms, 50ms, 150ms, 250ms)
+  with_server(() => {
+    _ = begin("ann", "sign.svg")
+    set_disk_fault(:slow(100ms), optional: true)
+    (reply, _) = simulate(
+      only: [],
+      () => tasks.all(
+        () => scenarios.write_bytes("ann", block(1, "OPEN"), 1s).bytes(),
+        () => {
+          wait(delay)
+          send_sigterm()
+        },
+      ),
+    )
+
+    proof = read_file("proofs/sign.svg")
+    expect if reply == ack(1) { proof == "OPEN" } else { error_code(reply) == 0 and proof is none }
+    expect draft_count() == 0
   })
 }
 

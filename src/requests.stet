@@ -2,15 +2,18 @@
 import net
 import tasks
 import ./admission { Upload }
+import ./capacity
 import ./folder { ProofFolder }
 import ./link { Datagram, Link }
 import ./packet { Packet, Refusal }
 import ./proof_name { ProofName }
 import ./transfer
 
-// Gives each datagram a task of its own, until it's canceled or the socket fails.
+// Gives each datagram a task of its own, until it's canceled or the socket fails. While the server
+// is full, datagrams wait unread in the socket's queue.
 pub fn serve(socket: net.SocketId, host: Host, proofs: ProofFolder) {
   tasks.workers<Datagram>(
+    max_tasks: capacity.of_this_process(),
     limits: tasks.request_limits,
     () => link.receive(socket),
     datagram => answer(Link { socket, peer: datagram.sender }, datagram.bytes, host, proofs),

@@ -35,7 +35,15 @@ pub fn ask(station: Str, bytes: [u8]) -> List<u8> {
 // Asks to upload. If that's accepted, it points the station at the upload's port and returns that.
 pub fn try_begin(station: Str, name: Str) -> net.Port? {
   udp_connect_to(station, scenarios.port)
-  reply = write_bytes(station, write_request(name), 100ms)
+  follow_acceptance(station, write_bytes(station, write_request(name), 100ms))
+}
+
+// Like `try_begin`, for a request that was sent earlier.
+pub fn is_accepted_within(station: Str, limit: Duration) -> Bool {
+  follow_acceptance(station, write_bytes(station, [], limit)) is not none
+}
+
+fn follow_acceptance(station: Str, reply: scenarios.Reply) -> net.Port? {
   if reply.bytes() != ack(0) { return none }
   port = port_of(reply.header("from")) else panic("an address ends with its port")
   udp_connect_to(station, port)
