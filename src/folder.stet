@@ -22,6 +22,10 @@ pub unique type Draft { root: Path, id: Uuid, file: io.File } cleanup discard(ro
 // Creates the folder if it's missing, and removes the drafts that a crash left. Fails with :busy if
 // another server is using it.
 pub fn open(root: Path) -> ProofFolder fails io.Error {
+  // Another server's drafts are left alone.
+  claim before discard(from, _) { from == root and io.Folder.lock(shared: false) returned _ }
+  claim if succeeds { io.Folder.lock(shared: false) returned _ }
+
   io.make_folders(root)
   folder = io.Folder.open_to_edit(root)
   folder_lock.acquire(folder)
@@ -39,6 +43,10 @@ fn make_drafts_folder(root: Path) fails io.Error {
   io.make_private_folders(path, durable: false)
 }
 
+pub spec fn is_draft_path(path: Str) -> Bool {
+  path.starts_with(".incoming/") and uuid.is_uuid_text(path.bytes[10..])
+}
+
 fn draft_path(id: Uuid) -> Text { "{drafts}/{id}" }
 
 pub fn ProofFolder.has(self, name: ProofName) -> Bool fails io.Error {
@@ -46,6 +54,13 @@ pub fn ProofFolder.has(self, name: ProofName) -> Bool fails io.Error {
 }
 
 pub fn ProofFolder.new_draft(self) -> Draft fails io.Error {
+  // Dropping the draft removes the file that was created for it, and no other.
+  claim if succeeds {
+    result.root == @root and any io.Folder.create_new(_, path, _, _, _) returned file {
+      path == draft_path(result.id) and file.name == result.file.name
+    }
+  }
+
   // Somebody who tidies up may have removed or replaced the folder, or the drafts' subfolder.
   if not folder_lock.is_on(io.stat(@root)) { io.make_folders(@root) }
   folder = io.Folder.open_to_edit(@root)
@@ -71,6 +86,8 @@ pub fn Draft.write(self, at: Size, bytes: [u8]) fails io.Error {
 
 // Gives the draft its name, durably. Fails with :exists if anything has that name by now.
 pub fn ProofFolder.publish(self, take draft: Draft, name: ProofName) fails io.Error {
+  claim before io.Folder.rename_new(_, _, to, _, _) { to == Text(name) }
+
   // A draft is on the disk before it can be seen.
   claim before io.Folder.rename_new(_, from, _, _, _) {
     from == draft_path(draft.id)
@@ -101,6 +118,15 @@ pub fn ProofFolder.publish(self, take draft: Draft, name: ProofName) fails io.Er
 
 // If this fails, or a power cut undoes it, the next start removes the draft.
 fn discard(root: Path, id: Uuid) {
+  // A cleanup calls this, so main's rules can't cover it.
+  claim before io.Folder.remove(folder, path, _) {
+    path == draft_path(id)
+      and is_draft_path(path)
+      and any io.Folder.open_to_edit(from) returned opened {
+        from == root and opened.name == folder.name
+      }
+  }
+
   io.Folder.open_to_edit(root).remove(draft_path(id), durable: false) catch e {
     Log.line("couldn't remove a draft: {e}")
   }

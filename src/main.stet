@@ -9,6 +9,7 @@ import serving
 import sockets
 import tasks
 import ./folder
+import ./proof_name
 import ./requests
 import ./transfer
 
@@ -34,6 +35,30 @@ claim never uses folder.Draft.write except [transfer.store_proof]
 claim never uses io.Folder.rename_new except [folder.ProofFolder.publish]
 claim never uses folder.ProofFolder.publish except [transfer.store_proof]
 claim never uses io.Folder.remove except [folder.discard]
+
+// Whether this is the path that was given as --folder.
+spec fn is_given_path(path: Path) -> Bool {
+  any cli.read<Options>(_, _, _, _, _) returned options { path == options.folder.path() }
+}
+
+spec fn is_given_folder(opened: io.Folder) -> Bool {
+  any io.Folder.open_to_edit(path) returned found {
+    is_given_path(path) and found.name == opened.name
+  }
+}
+
+// A proof lands directly inside that folder.
+claim before io.Folder.rename_new(opened, _, to, _, into) {
+  is_given_folder(opened) and into is none and proof_name.stays_in_folder(to.bytes)
+}
+
+// No file is created but a draft, in that folder.
+claim before io.Folder.create_new(opened, path, _, _, _) {
+  is_given_folder(opened) and folder.is_draft_path(path)
+}
+
+// Old drafts are removed from no other folder.
+claim before folder.open(root) { is_given_path(root) }
 
 // Receives proof drawings over TFTP.
 data Options is cli.Cli {

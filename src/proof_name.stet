@@ -16,15 +16,16 @@ fn is_allowed(name: Str) -> Bool {
     and not name.chars.any(char => char.is_unsafe_to_print())
 }
 
+// Such a name can't lead to another folder, to the folder itself or to a hidden file.
+pub spec fn stays_in_folder(name: [u8]) -> Bool {
+  name.size > 0
+    and name[0] != '.'
+    and every byte in name { byte != '/' and byte != '\\' and byte != 0 }
+}
+
 pub fn ProofName.read(bytes: [u8]) -> ProofName? {
   claim if result is some(name) { Text(name).bytes == bytes }
-
-  // No name leads to another folder, to the folder itself or to a hidden file.
-  claim if result is not none {
-    bytes.size > 0
-      and bytes[0] != '.'
-      and every byte in bytes { byte != '/' and byte != '\\' and byte != 0 }
-  }
+  claim if result is not none { stays_in_folder(bytes) }
 
   ProofName.of(try bytes.utf8())
 }

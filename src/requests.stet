@@ -1,4 +1,5 @@
 // Answers the datagrams that arrive at the server's own port.
+import io
 import net
 import tasks
 import ./admission { Upload }
@@ -21,6 +22,9 @@ pub fn serve(socket: net.SocketId, host: Host, proofs: ProofFolder) {
 }
 
 fn answer(caller: Link, bytes: [u8], host: Host, proofs: ProofFolder) {
+  // A proof gets the name that its station asked for.
+  claim before io.Folder.rename_new(_, _, to, _, _) { asks_to_write(bytes, to.bytes) }
+
   request = packet.parse(bytes)
   if not request.deserves_answer() { return }
   name = requested_name(request) catch refusal { return caller.refuse(refusal) }
@@ -43,6 +47,12 @@ fn answer(caller: Link, bytes: [u8], host: Host, proofs: ProofFolder) {
   progress = transfer.run(station, proofs, name) else return
   _ = take slot
   transfer.linger(station, progress)
+}
+
+// Whether this datagram begins with a write request's opcode, this name and a zero byte.
+spec fn asks_to_write(bytes: [u8], name: [u8]) -> Bool {
+  end = 2 + name.size
+  end < bytes.size and bytes[0] == 0 and bytes[1] == 2 and bytes[2..end] == name and bytes[end] == 0
 }
 
 fn requested_name(request: Packet) -> ProofName fails Refusal {
