@@ -22,6 +22,13 @@ pub fn Link.endpoint(self) -> addr.Endpoint {
 
 // Returns :not_yet if the wait timed out, and :done if it was canceled or the socket failed.
 pub fn receive(socket: net.SocketId) -> tasks.Next<Datagram> {
+  claim Udp.receive.calls.size <= 1
+  claim if result is :ok(datagram) {
+    any Udp.receive(from, bytes, _) returned :ok(_, sender) {
+      from == socket and datagram.sender == sender and datagram.bytes == bytes
+    }
+  }
+
   var bytes = List<u8>()
   match Udp.receive(socket, edit bytes, max_datagram_size) {
     :ok(_, sender) => :ok(Datagram { sender, bytes })
@@ -32,14 +39,22 @@ pub fn receive(socket: net.SocketId) -> tasks.Next<Datagram> {
 
 pub fn Link.acknowledge(self, number: u16) {
   claim Udp.reply called
-  claim before Udp.reply(_, to, bytes) {
-    to == @peer and bytes.size == 4 and bytes.be16(0) == 4 and bytes.be16(2) == number
+  claim before Udp.reply(from, to, bytes) {
+    from == @socket
+      and to == @peer
+      and bytes.size == 4
+      and bytes.be16(0) == 4
+      and bytes.be16(2) == number
   }
 
   @send(packet.ack_bytes(number))
 }
 
-pub fn Link.refuse(self, refusal: Refusal) { @send(packet.error_bytes(refusal)) }
+pub fn Link.refuse(self, refusal: Refusal) {
+  claim before Udp.reply(_, to, bytes) { to == @peer and bytes.be16(0) == 5 }
+
+  @send(packet.error_bytes(refusal))
+}
 
 // A datagram that can't be sent is like one that the network loses, which TFTP recovers from. It's
 // sent even during a shutdown, so that a station hears how its upload ended.

@@ -9,6 +9,7 @@ import serving
 import sockets
 import tasks
 import ./folder
+import ./link
 import ./proof_name
 import ./requests
 import ./transfer
@@ -35,6 +36,11 @@ claim never uses folder.Draft.write except [transfer.store_proof]
 claim never uses io.Folder.rename_new except [folder.ProofFolder.publish]
 claim never uses folder.ProofFolder.publish except [transfer.store_proof]
 claim never uses io.Folder.remove except [folder.discard]
+
+// Likewise, these are the only ways to acknowledge a block.
+claim never uses Udp.reply except [link.Link.acknowledge, link.Link.refuse]
+claim never uses link.Link.acknowledge except [transfer.store_proof, transfer.linger]
+claim never uses transfer.linger except [requests.answer]
 
 // Whether this is the path that was given as --folder.
 spec fn is_given_path(path: Path) -> Bool {

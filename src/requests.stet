@@ -25,6 +25,15 @@ fn answer(caller: Link, bytes: [u8], host: Host, proofs: ProofFolder) {
   // A proof gets the name that its station asked for.
   claim before io.Folder.rename_new(_, _, to, _, _) { asks_to_write(bytes, to.bytes) }
 
+  // Repeats are answered after each proof that was stored, and never after a failure.
+  claim after transfer.store_proof returned _ { transfer.linger called }
+  claim before transfer.linger(station, progress) {
+    any transfer.store_proof(from, _, _) returned stored { from == station and stored == progress }
+  }
+
+  // The upload belongs to whoever asked for it.
+  claim before transfer.store_proof(station, _, _) { station.peer == caller.peer }
+
   request = packet.parse(bytes)
   if not request.deserves_answer() { return }
   name = requested_name(request) catch refusal { return caller.refuse(refusal) }

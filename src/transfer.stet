@@ -51,6 +51,9 @@ fn store_proof(station: Link, proofs: ProofFolder, name: ProofName) -> Progress 
       and at == 512 * Draft.write.calls.size
   }
 
+  // There's one draft, so the one that's published is the one that was written.
+  claim ProofFolder.new_draft.calls.size <= 1
+
   // Nobody sees half a drawing.
   claim before ProofFolder.publish(_, _, published) {
     published == name
@@ -70,6 +73,7 @@ fn store_proof(station: Link, proofs: ProofFolder, name: ProofName) -> Progress 
     ProofFolder.publish returned _
       and result.is_complete
       and result.blocks == Draft.write.calls.size
+      and Link.acknowledge(station, result.blocks) called
   }
 
   // This only saves the station's time. What keeps a proof from being replaced is `publish`.
@@ -123,6 +127,19 @@ fn next_block(station: Link, progress: Progress) -> List<u8> {
 
 // Stays to acknowledge repeats, since the station may not have heard that its proof arrived.
 pub fn linger(station: Link, progress: Progress) {
+  claim before Link.acknowledge(to, number) { to == station and 1 <= number <= progress.blocks }
+
+  // Each datagram is handled as it came, and none of them ends the wait.
+  claim before handle(from, so_far, datagram) {
+    from == station
+      and so_far == progress
+      and last link.receive returned :ok(latest)
+      and latest == datagram
+  }
+
+  claim link.receive returned :not_yet | :done
+  claim if succeeds { link.receive.calls.size == handle.calls.size + 1 }
+
   tasks.limit_waits(patience, () => {
     while link.receive(station.socket) is :ok(datagram) {
       // No block is new any more, and no error can take the proof back.
@@ -133,6 +150,17 @@ pub fn linger(station: Link, progress: Progress) {
 
 // Returns none if the wait is interrupted.
 fn wait_for_block(station: Link, progress: Progress) -> List<u8>? {
+  // Each datagram is handled as it came.
+  claim before handle(from, so_far, datagram) {
+    from == station
+      and so_far == progress
+      and last link.receive returned :ok(latest)
+      and latest == datagram
+  }
+
+  claim before link.receive(_) { link.receive.calls.size == handle.calls.size }
+  claim after link.receive returned :ok(_) { handle called }
+
   while link.receive(station.socket) is :ok(datagram) {
     if handle(station, progress, datagram) is some(body) { return body }
   }
