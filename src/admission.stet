@@ -23,6 +23,14 @@ type Uploads { list: List<Upload> = [] }
 pub fn ask(upload: Upload) -> Admission { Unfinished.admit(upload) }
 
 fn Uploads.admit(edit self, upload: Upload) -> Admission {
+  // A request is turned away only for what its own address is doing.
+  claim (result is :repeat) == (old @list).has(upload)
+  claim (result is :admitted(_))
+    == (not (old @list).has(upload)
+      and (old @list).count(other => other.station.address == upload.station.address) < 128)
+
+  claim @list == if result is :admitted(_) { old @list + [upload] } else { old @list }
+
   if @list.has(upload) { return :repeat }
   from_address = @list.count(other => other.station.address == upload.station.address)
   if from_address >= max_uploads_per_address { return :too_many }
@@ -30,4 +38,10 @@ fn Uploads.admit(edit self, upload: Upload) -> Admission {
   :admitted(Slot { upload })
 }
 
-fn Uploads.release(edit self, upload: Upload) { @list.retain(other => other != upload) }
+fn Uploads.release(edit self, upload: Upload) {
+  claim every other: Upload {
+    @list.has(other) == (other != upload and (old @list).has(other))
+  }
+
+  @list.retain(other => other != upload)
+}

@@ -23,8 +23,8 @@ pub unique type Draft { root: Path, id: Uuid, file: io.File } cleanup discard(ro
 // another server is using it.
 pub fn open(root: Path) -> ProofFolder fails io.Error {
   // Another server's drafts are left alone.
-  claim before discard(from, _) { from == root and io.Folder.lock(shared: false) returned _ }
-  claim if succeeds { io.Folder.lock(shared: false) returned _ }
+  claim before discard(from, _) { from == root and has_locked(root) }
+  claim if succeeds { has_locked(root) }
 
   io.make_folders(root)
   folder = io.Folder.open_to_edit(root)
@@ -35,6 +35,14 @@ pub fn open(root: Path) -> ProofFolder fails io.Error {
   }
 
   ProofFolder { root }
+}
+
+spec fn has_locked(root: Path) -> Bool {
+  any io.Folder.open_to_edit(path) returned opened {
+    path == root and any io.Folder.lock(locked, _, is_shared) returned _ {
+      locked.name == opened.name and not is_shared
+    }
+  }
 }
 
 fn make_drafts_folder(root: Path) fails io.Error {
