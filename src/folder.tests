@@ -57,6 +57,14 @@ test "opening the folder removes old drafts, and nothing else" {
   expect Fs.files.keys() == ["proofs/{kept}"]
 }
 
+test "a link or a subfolder isn't taken for a draft, whatever its name" {
+  path: Path = "proofs/.incoming/{old_draft}"
+  io.make_private_folders("proofs/.incoming")
+  if each(true, false) { io.make_folders(path) } else { file_details.make_symlink("sub", path) }
+  _ = open("proofs")
+  expect io.exists(path)
+}
+
 test "a link in place of the drafts' subfolder stops the start, and nothing is removed" {
   Fs.files["proofs/sub/sign.svg"] = "OPEN"
   Fs.files["proofs/sub/{old_draft}"] = "OPEN"
@@ -94,4 +102,33 @@ test "uploads go on after somebody removes the drafts' subfolder" {
   io.remove_tree("proofs/.incoming")
   folder.publish(draft_of(folder, "OPEN"), sign())
   expect folder.has(sign())
+}
+
+test "on a disk that ignores case, a proof can't be replaced by another spelling" {
+  Fs.ignores_case = true
+  folder = open("proofs")
+  folder.publish(draft_of(folder, "OPEN"), sign())
+  capitals = ProofName.read("SIGN.SVG") else panic("it's a plain name")
+  expect folder.publish(draft_of(folder, "CLOSED"), capitals) fails io.Error { reason: :exists, .. }
+  expect io.read_text("proofs/sign.svg") == "OPEN"
+}
+
+test "a power cut at any step leaves a proof whole or missing, and the next start tidies up" {
+  // Some disks, such as NFS, publish by a hard link instead.
+  Fs.supports_new_renames = each(true, false)
+  folder = open("proofs")
+  Disk.power_loss_after = each(0..10)
+  was_published = {
+    folder.publish(draft_of(folder, "OPEN"), sign())
+    true
+  } catch _ {
+    false
+  }
+
+  Disk.restart(each(0..10))
+  _ = open("proofs")
+  expect not has_drafts()
+  if was_published or io.exists("proofs/sign.svg") {
+    expect io.read_text("proofs/sign.svg") == "OPEN"
+  }
 }

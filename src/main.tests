@@ -201,6 +201,31 @@ test "a stranger can't add to an upload, or end it" {
   })
 }
 
+// Random bytes would seldom begin with an opcode.
+type Opcode = u8 where it <= 6
+
+test "whatever a stranger sends to either port, an upload goes on" (
+  noise: [(Opcode, List<u8>); 4],
+) {
+  with_server(() => {
+    port = begin("ann", "sign.svg")
+    expect send("ann", block(1, full("a"))) == ack(1)
+    for (opcode, rest) in noise {
+      datagram = concat([[0, opcode], rest])
+      udp_connect_to("bo", port)
+      reply = send("bo", datagram)
+      expect if 1 <= opcode <= 4 { error_code(reply) == 5 } else { reply.is_empty() }
+      _ = ask("cy", datagram)
+    }
+
+    expect send("ann", block(2, "b")) == ack(2)
+    expect read_file("proofs/sign.svg") == "{full("a")}b"
+
+    wait(31s)
+    expect io.list_names("proofs") == [".incoming", "sign.svg"] and draft_count() == 0
+  })
+}
+
 test "a name that's taken is refused, even if that happens during the upload" {
   with_server(() => {
     _ = begin("bo", "sign.svg")
@@ -233,6 +258,20 @@ test "a block that the disk can't keep isn't acknowledged" {
 
     set_disk_fault(:ok)
     expect upload("ann", "sign.svg", "OPEN")
+  })
+}
+
+test "a block that only partly fits on the disk ends its upload, and leaves nothing" {
+  room = each(0, 1, 511)
+  with_server(() => {
+    _ = begin("ann", "sign.svg")
+    expect send("ann", block(1, full("a"))) == ack(1)
+    scenarios.main_host().edit_disk(disk => { disk.free_bytes = room })
+    expect error_code(send("ann", block(2, full("b")))) == 3
+
+    // A station that missed the error isn't told that anything arrived.
+    expect send("ann", block(2, full("b"))).is_empty()
+    expect io.list_names("proofs") == [".incoming"] and draft_count() == 0
   })
 }
 
