@@ -4,6 +4,7 @@
 - **May any station on the network upload?** TFTP has no sign-in and the spec names none, so anyone who can reach the port may add proofs until the disk is full.
 - **Is 32 MiB enough for a drawing?** RFC 1350 doesn't say what follows block 65,535. If numbers started again, a number alone couldn't tell a new block from a repeat, so larger files are refused.
 - **How does a station send a corrected proof?** Nothing is overwritten, so it needs a new name, or somebody has to remove the old file first.
+- **Should one busy station be able to make the others wait?** A finished upload keeps its place for 30 seconds, but doesn't count toward its address's 128. So a station that sends hundreds of small proofs in that time can fill the server. Counting them would refuse an honest batch instead.
 
 ## Rules that must always hold
 1. Nobody sees half a drawing: a proof appears only after its final block is stored, even if the server crashes.
@@ -13,6 +14,9 @@
 5. An upload never overwrites another proof.
 6. An upload never lands outside the folder.
 7. A stray packet or an abandoned upload doesn't spoil anyone's upload, and leaves nothing behind.
+8. The server removes nothing but its own drafts.
+9. Only one server uses the folder at a time.
+10. A full server doesn't harm the uploads that it has accepted.
 
 ## Other rules
 - A name is 1 to 255 bytes of UTF-8, with no slash, backslash, leading dot, control character or change of text direction. Any other gets error 2.
@@ -27,7 +31,7 @@
 - One address may have 128 unfinished uploads, and gets error 0 for more.
 - The server holds a little under half as many uploads as it may open files (464 for 1,024), or one for each 128 KB of a memory limit if that's fewer. Those that finished in the last 30 seconds count. Further requests wait, and are served in order. If the system's queue for the port overflows, the request is lost and its station has to repeat it.
 - A shutdown drops unfinished uploads with error 0.
-- The folder is created if it's missing, and only one server may use it at a time. Drafts that a crash left are removed at the next start.
+- The folder is created if it's missing. Drafts that a crash left are removed at the next start.
 - A draft is a regular file in `.incoming` that's named by a UUID. Anything else there is left alone.
 - If `.incoming` is a symbolic link, the server doesn't start. If it becomes one later, uploads get error 0 until it's removed.
 - If the folder is moved or removed while the server runs, the unfinished uploads get error 0 at their final blocks, and their drafts go with it. The next request creates the folder again, or uses the one that now has its name. While another server has that one, requests get error 0.
