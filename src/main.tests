@@ -442,6 +442,28 @@ test "a server stays out of a new folder that another has taken, until that one 
   })
 }
 
+// Copies the drafts as they are now, as a backup of the folder would.
+fn copy_drafts(from: Path, to: Path) {
+  io.make_private_folders("{to}/.incoming")
+  for name in io.list_names("{from}/.incoming") {
+    io.save("{to}/.incoming/{name}", io.read("{from}/.incoming/{name}"))
+  }
+}
+
+test "a folder that's replaced by a copy during an upload doesn't show half a drawing" {
+  with_server(() => {
+    _ = begin("ann", "sign.svg")
+    expect send("ann", block(1, full("a"))) == ack(1)
+    copy_drafts("proofs", "new")
+    io.rename("proofs", "old")
+    io.rename("new", "proofs")
+
+    expect error_code(send("ann", block(2, "b"))) == 0
+    expect io.list_names("proofs") == [".incoming"] and draft_count() == 0
+    expect upload("ann", "sign.svg", "OPEN")
+  })
+}
+
 // A block's number is given by its distance from the next one that the upload needs.
 type Distance = Int where -2 <= it <= 1
 type Step = in_order(Length) | from_station(Distance, Length) | from_stranger(Length)
