@@ -464,6 +464,67 @@ test "a folder that's replaced by a copy during an upload doesn't show half a dr
   })
 }
 
+// What somebody who looks after the folder might do to it.
+type Chore =
+  | nothing
+  | back_up
+  | move_folder_away
+  | swap_folder_with_backup
+  | swap_subfolder_with_backup
+  | replace_drafts_from_backup
+  | remove_drafts
+
+fn swap_names(first: Path, second: Path) {
+  io.rename(first, "aside")
+  io.rename(second, first)
+  io.rename("aside", second)
+}
+
+fn do_chore(chore: Chore) {
+  match chore {
+    :nothing => {}
+    :back_up => copy_drafts("proofs", "backup")
+    :move_folder_away => {
+      io.remove_tree("archive")
+      io.rename("proofs", "archive")
+      io.make_folders("proofs")
+      io.make_private_folders("proofs/.incoming")
+    }
+    :swap_folder_with_backup => swap_names("proofs", "backup")
+    :swap_subfolder_with_backup => swap_names("proofs/.incoming", "backup/.incoming")
+    :replace_drafts_from_backup => copy_drafts("backup", "proofs")
+    :remove_drafts => {
+      for name in io.list_names("proofs/.incoming") { io.remove("proofs/.incoming/{name}") }
+    }
+  }
+}
+
+test "whatever is done to the folder between blocks, a proof is whole or its station is refused" (
+  chores: [[Chore; 2]; 3],
+) {
+  with_server(() => {
+    _ = begin("ann", "sign.svg")
+    do_chore(:back_up)
+
+    var reply = List<u8>()
+    for index, body in [full("a"), full("b"), "c"] {
+      for chore in chores[index] { do_chore(chore) }
+      reply = send("ann", block(u16(index + 1), body))
+      if reply != ack(u16(index + 1)) { break }
+    }
+
+    proof = read_file("proofs/sign.svg")
+    if reply == ack(3) {
+      expect proof == "{full("a")}{full("b")}c"
+    } else {
+      expect error_code(reply) == 0 and proof is none
+      expect chores.any(pair => pair.any(chore => chore is not :nothing | :back_up))
+    }
+
+    expect upload("bo", "next.svg", "OPEN")
+  })
+}
+
 // A block's number is given by its distance from the next one that the upload needs.
 type Distance = Int where -2 <= it <= 1
 type Step = in_order(Length) | from_station(Distance, Length) | from_stranger(Length)
