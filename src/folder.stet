@@ -92,7 +92,8 @@ pub fn Draft.write(self, at: Size, bytes: [u8]) fails io.Error {
   @file.write_at(at, bytes)
 }
 
-// Gives the draft its name, durably. Fails with :exists if anything has that name by now.
+// Gives the draft its name, durably. Fails with :exists if anything has that name by now, and with
+// :changed if another file has taken the draft's place.
 pub fn ProofFolder.publish(self, take draft: Draft, name: ProofName) fails io.Error {
   claim before io.Folder.rename_new(_, _, to, _, _) { to == Text(name) }
 
@@ -117,11 +118,18 @@ pub fn ProofFolder.publish(self, take draft: Draft, name: ProofName) fails io.Er
   // A durable rename would keep several files open while it waits, and a full server has none to
   // spare. So the folder is synced afterward, once the draft is closed.
   folder = io.Folder.open_to_edit(@root)
+  draft.check_is_in(folder)
   folder.rename_new(draft_path(draft.id), Text(name), durable: false)
   draft.cancel_cleanup()
 
   // The proof can be seen by now, so a shutdown waits for this.
   tasks.uncanceled(forever, () => folder.sync())
+}
+
+// A rename goes by the path, which leads to another file if the folder has been replaced by a copy.
+fn Draft.check_is_in(self, folder: io.Folder) fails io.Error {
+  found = folder.stat(draft_path(@id)) else fail @file.error(:missing)
+  if not found.is_same_file(@file.stat()) { fail @file.error(:changed) }
 }
 
 // If this fails, or a power cut undoes it, the next start removes the draft.
