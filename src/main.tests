@@ -464,6 +464,27 @@ test "a folder that's replaced by a copy during an upload doesn't show half a dr
   })
 }
 
+// Writes into a file that's there, as `cp` does, where `io.save` would put a new one in its place.
+fn overwrite(path: Path, contents: [u8]) {
+  file = io.open_to_write(path)
+  file.resize(0)
+  file.write_at(0, contents)
+}
+
+test "a backup that's restored over a draft doesn't leave a hole in the drawing" {
+  with_server(() => {
+    _ = begin("ann", "sign.svg")
+    expect send("ann", block(1, full("a"))) == ack(1)
+    expect send("ann", block(2, full("b"))) == ack(2)
+    [name] = io.list_names("proofs/.incoming") else panic("there's one draft")
+    overwrite("proofs/.incoming/{name}", full("a"))
+
+    expect error_code(send("ann", block(3, "c"))) == 0
+    expect io.list_names("proofs") == [".incoming"] and draft_count() == 0
+    expect upload("ann", "sign.svg", "OPEN")
+  })
+}
+
 // What somebody who looks after the folder might do to it.
 type Chore =
   | nothing
