@@ -493,12 +493,19 @@ type Chore =
   | swap_folder_with_backup
   | swap_subfolder_with_backup
   | replace_drafts_from_backup
+  | overwrite_drafts_from_backup
+  | lengthen_drafts
+  | change_a_byte_of_drafts
   | remove_drafts
 
 fn swap_names(first: Path, second: Path) {
   io.rename(first, "aside")
   io.rename(second, first)
   io.rename("aside", second)
+}
+
+fn for_each_draft(change: fn(Path) fails io.Error) {
+  for name in io.list_names("proofs/.incoming") { change("proofs/.incoming/{name}") }
 }
 
 fn do_chore(chore: Chore) {
@@ -514,9 +521,14 @@ fn do_chore(chore: Chore) {
     :swap_folder_with_backup => swap_names("proofs", "backup")
     :swap_subfolder_with_backup => swap_names("proofs/.incoming", "backup/.incoming")
     :replace_drafts_from_backup => copy_drafts("backup", "proofs")
-    :remove_drafts => {
-      for name in io.list_names("proofs/.incoming") { io.remove("proofs/.incoming/{name}") }
+    :overwrite_drafts_from_backup => {
+      for name in io.list_names("backup/.incoming") {
+        overwrite("proofs/.incoming/{name}", io.read("backup/.incoming/{name}"))
+      }
     }
+    :lengthen_drafts => for_each_draft(path => io.open_to_write(path).resize(2000))
+    :change_a_byte_of_drafts => for_each_draft(path => io.open_to_write(path).write_at(100, "?"))
+    :remove_drafts => for_each_draft(path => io.remove(path))
   }
 }
 
