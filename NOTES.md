@@ -33,5 +33,6 @@
 - A shutdown drops unfinished uploads with error 0.
 - The folder is created if it's missing. Drafts that a crash left are removed at the next start.
 - A draft is a regular file in `.incoming` that's named by a UUID. Anything else there is left alone.
+- If another program changes, replaces or removes a draft, its upload gets error 0 at its final block.
 - If `.incoming` is a symbolic link, the server doesn't start. If it becomes one later, uploads get error 0 until it's removed.
 - If the folder is moved, removed or replaced by a copy while the server runs, the unfinished uploads get error 0 at their final blocks, and their drafts go with it. The next request creates the folder again, or uses the one that now has its name. While another server has that one, requests get error 0.

@@ -5,6 +5,7 @@
 // which follows no symbolic link.
 //
 // capacity.stet relies on an upload having at most one file open here whenever it waits.
+import crc
 import io
 import tasks
 import uuid { Uuid }
@@ -17,7 +18,12 @@ const drafts = ".incoming"
 pub type ProofFolder { root: Path }
 
 // A draft that isn't published is removed when it's dropped, however its upload ends.
-pub unique type Draft { root: Path, id: Uuid, file: io.File } cleanup discard(root, id)
+pub unique type Draft {
+  root: Path,
+  id: Uuid,
+  file: io.File,
+  checksum: u32 = 0,  // of the blocks that have been written, in that order
+} cleanup discard(root, id)
 
 // Creates the folder if it's missing, and removes the drafts that a crash left. Fails with :busy if
 // another server is using it.
@@ -80,9 +86,10 @@ pub fn ProofFolder.new_draft(self) -> Draft fails io.Error {
   Draft { root: @root, id, file }
 }
 
-pub fn Draft.write(self, at: Size, bytes: [u8]) fails io.Error {
+// Each call has to go on from where the last one ended.
+pub fn Draft.write(edit self, at: Size, bytes: [u8]) fails io.Error {
   claim before io.File.write_at(file, offset, written) {
-    file.name == @file.name and offset == at and written == bytes
+    file.name == (old @file).name and offset == at and written == bytes
   }
 
   claim if succeeds {
@@ -90,10 +97,11 @@ pub fn Draft.write(self, at: Size, bytes: [u8]) fails io.Error {
   }
 
   @file.write_at(at, bytes)
+  @checksum = crc.crc32(@checksum, bytes)
 }
 
 // Gives the draft its name, durably. Fails with :exists if anything has that name by now, and with
-// :changed if another file has taken the draft's place.
+// :changed if another program has changed or replaced the draft.
 pub fn ProofFolder.publish(self, take draft: Draft, name: ProofName) fails io.Error {
   claim before io.Folder.rename_new(_, _, to, _, _) { to == Text(name) }
 
@@ -114,6 +122,7 @@ pub fn ProofFolder.publish(self, take draft: Draft, name: ProofName) fails io.Er
   }
 
   draft.file.sync()
+  draft.check_contents()
 
   // A durable rename would keep several files open while it waits, and a full server has none to
   // spare. So the folder is synced afterward, once the draft is closed.
@@ -124,6 +133,13 @@ pub fn ProofFolder.publish(self, take draft: Draft, name: ProofName) fails io.Er
 
   // The proof can be seen by now, so a shutdown waits for this.
   tasks.uncanceled(forever, () => folder.sync())
+}
+
+// Reads the draft back, since a backup may have been restored over it during the upload.
+fn Draft.check_contents(self) fails io.Error {
+  var found: u32 = 0
+  @file.read_with(chunk => { found = crc.crc32(found, chunk) })
+  if found != @checksum { fail @file.error(:changed) }
 }
 
 // A rename goes by the path, which leads to another file if the folder has been replaced by a copy.

@@ -8,7 +8,7 @@ const old_draft = "316f7b39-bfe7-4597-8c83-9d94c390cf82"
 fn sign() -> ProofName { ProofName.read("sign.svg") else panic("it's a plain name") }
 
 fn draft_of(folder: ProofFolder, text: Str) -> Draft {
-  draft = folder.new_draft()
+  var draft = folder.new_draft()
   draft.write(0, text)
   draft
 }

@@ -79,7 +79,7 @@ fn store_proof(station: Link, proofs: ProofFolder, name: ProofName) -> Progress 
   // This only saves the station's time. What keeps a proof from being replaced is `publish`.
   if proofs.has(name) { fail Refusal.name_taken }
 
-  draft = proofs.new_draft()
+  var draft = proofs.new_draft()
   var progress = Progress {}
   while not progress.is_complete {
     station.acknowledge(progress.blocks)
