@@ -80,6 +80,17 @@ test "a repeated final block is acknowledged again, and changes nothing" {
   })
 }
 
+// With no --max-time, curl 7.88 waits this long before it sends a block again.
+const curl_retry_seconds = 73
+
+test "curl is told that its proof arrived, though the final acknowledgment was lost" {
+  with_server(() => {
+    expect upload("ann", "sign.svg", "OPEN")
+    wait(1s * curl_retry_seconds)
+    expect send("ann", block(1, "OPEN")) == ack(1)
+  })
+}
+
 test "a repeated request doesn't start a second upload" {
   with_server(() => {
     port = begin("ann", "sign.svg")
