@@ -91,6 +91,28 @@ test "curl is told that its proof arrived, though the final acknowledgment was l
   })
 }
 
+type RetrySeconds = Int where 1 <= it <= curl_retry_seconds
+type Loss = nothing | block | acknowledgment
+
+// Like curl, the station sends a block again after a silence or an earlier block's acknowledgment.
+test "whichever blocks or acknowledgments are lost once, a station is told that its proof arrived" (
+  losses: [Loss; 3],
+  retry: RetrySeconds,
+) {
+  with_server(() => {
+    _ = begin("ann", "sign.svg")
+    for index, body in [full("a"), full("b"), "c"] {
+      number = u16(index + 1)
+      if losses[index] != :block { _ = send("ann", block(number, body)) }
+      if losses[index] != :nothing and receive("ann", 1s * retry) != ack(number) {
+        expect send_after_reminders("ann", block(number, body), stored: number - 1) == ack(number)
+      }
+    }
+
+    expect read_file("proofs/sign.svg") == "{full("a")}{full("b")}c"
+  })
+}
+
 test "a repeated request doesn't start a second upload" {
   with_server(() => {
     port = begin("ann", "sign.svg")
