@@ -4,7 +4,7 @@
 - **May any station on the network upload?** TFTP has no sign-in and the spec names none, so anyone who can reach the port may add proofs until the disk is full.
 - **Is 32 MiB enough for a drawing?** RFC 1350 doesn't say what follows block 65,535. If numbers started again, a number alone couldn't tell a new block from a repeat, so larger files are refused.
 - **How does a station send a corrected proof?** Nothing is overwritten, so it needs a new name, or somebody has to remove the old file first.
-- **Should one busy station be able to make the others wait?** A finished upload keeps its place for 30 seconds, but doesn't count toward its address's 128. So a station that sends hundreds of small proofs in that time can fill the server. Counting them would refuse an honest batch instead.
+- **Should one busy station be able to make the others wait?** A finished upload keeps its place for 90 seconds, but doesn't count toward its address's 128. So a station that sends hundreds of small proofs in that time can fill the server. Counting them would refuse an honest batch instead.
 
 ## Rules that must always hold
 1. Nobody sees half a drawing: a proof appears only after its final block is stored, even if the server crashes.
@@ -27,9 +27,9 @@
 - Nobody gets an answer to an error, and a sender with no upload gets none to a datagram that isn't TFTP.
 - While it waits for a block, the server repeats its last acknowledgment every 2 seconds. Only a new block starts the 30 seconds again.
 - A repeated request for an unfinished upload starts nothing, and is answered by that next reminder.
-- A repeated final block is acknowledged for 30 seconds, unless the server stops first. A station that then starts again gets error 6, and its proof is there.
+- A repeated final block is acknowledged for 90 seconds, unless the server stops first. A station that then starts again gets error 6, and its proof is there.
 - One address may have 128 unfinished uploads, and gets error 0 for more.
-- The server holds a little under half as many uploads as it may open files (464 for 1,024), or one for each 128 KB of a memory limit if that's fewer. Those that finished in the last 30 seconds count. Further requests wait, and are served in order. If the system's queue for the port overflows, the request is lost and its station has to repeat it.
+- The server holds a little under half as many uploads as it may open files (464 for 1,024), or one for each 128 KB of a memory limit if that's fewer. Those that finished in the last 90 seconds count. Further requests wait, and are served in order. If the system's queue for the port overflows, the request is lost and its station has to repeat it.
 - A shutdown drops unfinished uploads with error 0.
 - The folder is created if it's missing. Drafts that a crash left are removed at the next start.
 - A draft is a regular file in `.incoming` that's named by a UUID. Anything else there is left alone.

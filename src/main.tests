@@ -66,7 +66,7 @@ test "a repeated final block is acknowledged again, and changes nothing" {
     expect send("ann", block(3, "c")).is_empty()
     expect send("ann", "noise").is_empty()
 
-    wait(25s)
+    wait(85s)
     expect send("ann", block(2, "x")) == ack(2)
     expect read_file("proofs/sign.svg") == "{full("a")}b"
 
@@ -174,9 +174,10 @@ test "a full server has requests wait, and serves them in order as uploads end" 
   })
 }
 
-test "a finished or abandoned upload gives up its place after 30 seconds, and a slow one goes on" {
+test "a place comes free 90 seconds after a proof or 30 after silence, and a slow upload goes on" {
   with_room_for_three(() => {
     expect upload("finished", "finished.svg", "OPEN")
+    wait(60s)
     for station in ["abandoned", "slow"] { _ = begin(station, "{station}.svg") }
     for station in ["di", "ed"] {
       expect ask(station, write_request("{station}.svg")).is_empty()

@@ -7,8 +7,12 @@ import ./packet { Refusal }
 import ./progress { Progress }
 import ./proof_name { ProofName }
 
-// How long a station has to send each new block, or to repeat the final one.
+// How long a station has to send each new block.
 const patience = 30s
+
+// How long a station has to repeat its final block. No reminder prompts it, and curl waits 73
+// seconds. A reminder would also reach stations that have gone on to their next upload.
+const linger_time = 90s
 
 // How long to wait for a new block before acknowledging the last one again.
 const reminder_interval = 2s
@@ -140,7 +144,7 @@ pub fn linger(station: Link, progress: Progress) {
   claim link.receive returned :not_yet | :done
   claim if succeeds { link.receive.calls.size == handle.calls.size + 1 }
 
-  tasks.limit_waits(patience, () => {
+  tasks.limit_waits(linger_time, () => {
     while link.receive(station.socket) is :ok(datagram) {
       // No block is new any more, and no error can take the proof back.
       _ = handle(station, progress, datagram) catch _ { continue }
