@@ -22,7 +22,11 @@ pub fn Link.endpoint(self) -> addr.Endpoint {
 
 // Returns :not_yet if the wait timed out, and :done if it was canceled or the socket failed.
 pub fn receive(socket: net.SocketId) -> tasks.Next<Datagram> {
-  claim Udp.receive.calls.size <= 1
+  // No block is too long to be received, and no datagram is passed off as silence.
+  claim before Udp.receive(_, _, max_bytes) { max_bytes >= 516 }
+  claim Udp.receive.calls.size == 1
+  claim (result is :ok(_)) == (Udp.receive returned :ok(_, _))
+
   claim if result is :ok(datagram) {
     any Udp.receive(from, bytes, _) returned :ok(_, sender) {
       from == socket and datagram.sender == sender and datagram.bytes == bytes

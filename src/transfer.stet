@@ -141,6 +141,7 @@ pub fn linger(station: Link, progress: Progress) {
       and latest == datagram
   }
 
+  claim before link.receive(socket) { socket == station.socket }
   claim link.receive returned :not_yet | :done
   claim if succeeds { link.receive.calls.size == handle.calls.size + 1 }
 
