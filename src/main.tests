@@ -519,6 +519,19 @@ test "a backup that's restored over a draft doesn't leave a hole in the drawing"
   })
 }
 
+test "a draft that's cut short while it's being synced isn't published" {
+  with_server(() => {
+    _ = begin("ann", "sign.svg")
+    [name] = io.list_names("proofs/.incoming") else panic("there's one draft")
+    set_disk_fault(:slow(1s), optional: true)
+    expect send("ann", block(1, "OPEN")).is_empty()
+    scenarios.main_host().edit_disk(disk => disk.write_file("proofs/.incoming/{name}", "OP"))
+
+    expect error_code(receive("ann", 10s)) == 0
+    expect io.list_names("proofs") == [".incoming"]
+  })
+}
+
 // What somebody who looks after the folder might do to it.
 type Chore =
   | nothing
