@@ -4,7 +4,9 @@
 - **May any station on the network upload?** TFTP has no sign-in and the spec names none, so anyone who can reach the port may add proofs until the disk is full.
 - **Is 32 MiB enough for a drawing?** RFC 1350 doesn't say what follows block 65,535. If numbers started again, a number alone couldn't tell a new block from a repeat, so larger files are refused.
 - **How does a station send a corrected proof?** Nothing is overwritten, so it needs a new name, or somebody has to remove the old file first.
-- **Should one busy station be able to make the others wait?** A finished upload keeps its place for 90 seconds, but doesn't count toward its address's 128. So a station that sends hundreds of small proofs in that time can fill the server. Counting them would refuse an honest batch instead.
+- **Should one busy station be able to make the others wait?** A finished upload keeps its place for 90 seconds, but doesn't count toward its address's 128. So a station that sends hundreds of small proofs in that time can fill the server. Counting them would refuse an honest batch instead, and a shorter time would miss curl's repeat of a final block.
+- **Does any station use one port for upload after upload?** RFC 1350 asks for a new port each time, and the server relies on that. If a station silently abandons an upload before its first block and asks for another name from the same port, it can take the old upload's reminder for its answer. Its drawing then lands under the old name. If it starts the same name again after a block, it isn't accepted until the old upload times out. Ending the old upload at each new request would mend most of that, but a delayed copy of an old request could then end a good upload.
+- **Should a folder that has gone missing be created again?** It is, with the default owner and permissions, so a folder that was kept to one group comes back readable by all. The alternative is to refuse uploads until somebody puts it back.
 
 ## Rules that must always hold
 1. Nobody sees half a drawing: a proof appears only after its final block is stored, even if the server crashes.
@@ -27,6 +29,7 @@
 - Nobody gets an answer to an error, and a sender with no upload gets none to a datagram that isn't TFTP.
 - While it waits for a block, the server repeats its last acknowledgment every 2 seconds. Only a new block starts the 30 seconds again.
 - A repeated request for an unfinished upload starts nothing, and is answered by that next reminder.
+- A request that's repeated after its upload has finished counts as a new one, so it gets error 6 while the proof is there.
 - A repeated final block is acknowledged for 90 seconds, unless the server stops first. A station that then starts again gets error 6, and its proof is there.
 - One address may have 128 unfinished uploads, and gets error 0 for more.
 - The server holds a little under half as many uploads as it may open files (464 for 1,024), or one for each 128 KB of a memory limit if that's fewer. Those that finished in the last 90 seconds count. Further requests wait, and are served in order. If the system's queue for the port overflows, the request is lost and its station has to repeat it.
