@@ -129,6 +129,48 @@ test "a repeated request doesn't start a second upload" {
   })
 }
 
+test "a port's request for another name ends its upload, which stores and sends nothing more" {
+  with_server(() => {
+    port = begin("ann", "bakery.svg")
+    refusal = ask("ann", write_request("dentist.svg"))
+    expect error_code(refusal) == 0 and refusal.contains("send the proof again")
+
+    udp_connect_to("ann", port)
+    expect send("ann", block(1, "DENTIST")).is_empty() and receive("ann", 5s).is_empty()
+    expect io.list_names("proofs") == [".incoming"] and draft_count() == 0
+  })
+}
+
+test "the request after one that ended an upload is served at once" {
+  name = each("dentist.svg", "bakery.svg")
+  with_server(() => {
+    _ = begin("ann", "bakery.svg")
+    expect send("ann", block(1, full("a"))) == ack(1)
+    expect send("ann", block(2, full("b"))) == ack(2)
+    expect error_code(ask("ann", write_request("dentist.svg"))) == 0
+
+    expect upload("ann", name, "DENTIST")
+    expect io.list_names("proofs") == [".incoming", name] and draft_count() == 0
+    expect read_file("proofs/{name}") == "DENTIST"
+  })
+}
+
+test "a request with a bad name or mode is refused for that, and still ends its port's upload" {
+  (request, code) = each<(List<u8>, u16)>(
+    (write_request("../x"), 2),
+    (write_request([0xff]), 2),
+    (write_request("dentist.svg", mode: "netascii"), 4),
+  )
+  with_server(() => {
+    port = begin("ann", "bakery.svg")
+    expect error_code(ask("ann", request)) == code
+
+    udp_connect_to("ann", port)
+    expect send("ann", block(1, "DENTIST")).is_empty()
+    expect io.list_names("proofs") == [".incoming"] and draft_count() == 0
+  })
+}
+
 test "an address may have 128 uploads at once, and finished ones don't count" {
   with_server(() => {
     _ = tasks.map_index(128, i => begin("station-{i}", "{i}.svg"))
