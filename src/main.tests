@@ -6,8 +6,8 @@ import server/scenarios {
 }
 import unix
 import ./stations {
-  ack, ask, begin, block, error, error_code, full, is_accepted_within, receive, send, upload,
-  write_request,
+  ack, ask, begin, block, error, error_code, full, is_accepted_within, receive, send, try_begin,
+  upload, write_request,
 }
 
 with scenarios
@@ -690,6 +690,71 @@ test "any mix of new, repeated and stray blocks goes as the spec says" (steps: [
         proof == stored.flat_map(earlier => copy earlier)
       } else {
         proof is none
+      }
+    }
+  })
+}
+
+table Name | file: Str {
+  bakery   | "bakery.svg"
+  dentist  | "dentist.svg"
+  outside  | "../x"
+}
+
+type Mode = octet | also_octet | netascii
+
+// Blocks go to the upload that was accepted last, even if that has ended.
+type Move = asks(Name, Mode) | sends(Length) | neighbor_asks(Name)
+
+data Accepted { name: Name, port: net.Port, blocks: u16 = 0, contents: List<u8> = [] }
+
+// There are too few moves for a reminder to fall due among them.
+test "whatever a port asks for and sends, a proof holds only what was sent for its name" (
+  moves: [Move; 12],
+) {
+  with_server(() => {
+    var latest = Accepted { name: :bakery, port: begin("ann", "bakery.svg") }, is_unfinished = true
+    var proofs = Map<Name, List<u8>>()
+    for index, move in moves {
+      match move {
+        :asks(name, mode) => {
+          request = write_request(name.file, if mode == :netascii { "netascii" } else { "octet" })
+          if mode == :netascii or name == :outside {
+            expect error_code(ask("ann", request)) == if mode == :netascii { 4 } else { 2 }
+          } else if is_unfinished {
+            reply = ask("ann", request)
+            expect if name == latest.name { reply.is_empty() } else { error_code(reply) == 0 }
+          } else if proofs.has(name) {
+            expect error_code(ask("ann", request)) == 6
+          } else {
+            latest = Accepted { name, port: begin("ann", name.file) }
+            is_unfinished = true
+          }
+
+          if name != latest.name { is_unfinished = false }
+        }
+        :sends(length) => {
+          body = List.filled(length.size, u8(index))
+          udp_connect_to("ann", latest.port)
+          reply = send("ann", block(latest.blocks + 1, body))
+          if is_unfinished {
+            latest.blocks += 1
+            latest.contents.extend(body)
+            expect reply == ack(latest.blocks)
+            is_unfinished = body.size == 512
+            if not is_unfinished { proofs[latest.name] = latest.contents }
+          } else {
+            expect reply.is_empty()
+          }
+        }
+        :neighbor_asks(name) => {
+          if try_begin("bo", name.file) is not none { expect send("bo", error(0)).is_empty() }
+        }
+      }
+
+      expect draft_count() == if is_unfinished { 1 } else { 0 }
+      for name in [Name.bakery, Name.dentist] {
+        expect read_file_bytes("proofs/{name.file}") == proofs.get(name)
       }
     }
   })
