@@ -5,7 +5,6 @@
 - **Is 32 MiB enough for a drawing?** RFC 1350 doesn't say what follows block 65,535. If numbers started again, a number alone couldn't tell a new block from a repeat, so larger files are refused.
 - **How does a station send a corrected proof?** Nothing is overwritten, so it needs a new name, or somebody has to remove the old file first.
 - **Should one busy station be able to make the others wait?** A finished upload keeps its place for 90 seconds, but doesn't count toward its address's 128. So a station that sends hundreds of small proofs in that time can fill the server. Counting them would refuse an honest batch instead, and a shorter time would miss curl's repeat of a final block.
-- **Does any station use one port for upload after upload?** RFC 1350 asks for a new port each time, and the server relies on that. If a station silently abandons an upload before its first block and asks for another name from the same port, it can take the old upload's reminder for its answer. Its drawing then lands under the old name. If it starts the same name again after a block, it isn't accepted until the old upload times out. Ending the old upload at each new request would mend most of that, but a delayed copy of an old request could then end a good upload.
 - **Should a folder that has gone missing be created again?** It is, with the default owner and permissions, so a folder that was kept to one group comes back readable by all. The alternative is to refuse uploads until somebody puts it back.
 
 ## Rules that must always hold
@@ -15,10 +14,12 @@
 4. A station that's told its proof arrived can rely on that, even after a power cut.
 5. An upload never overwrites another proof.
 6. An upload never lands outside the folder.
-7. A stray packet or an abandoned upload doesn't spoil anyone's upload, and leaves nothing behind.
+7. A stray packet or an abandoned upload doesn't spoil anyone's upload, and leaves nothing behind. The one exception: if a station reuses its port, a delayed copy of its own earlier request can end its upload, and it has to send again.
 8. The server removes nothing but its own drafts.
 9. Only one server uses the folder at a time.
 10. A full server doesn't harm the uploads that it has accepted.
+11. Once the server has handled a port's request for another name, no later block goes into the upload that the port had unfinished.
+12. No request from another address or port can end an upload.
 
 ## Other rules
 - A name is 1 to 255 bytes of UTF-8, with no slash, backslash, leading dot, control character or change of text direction. Any other gets error 2.
@@ -29,6 +30,10 @@
 - Nobody gets an answer to an error, and a sender with no upload gets none to a datagram that isn't TFTP.
 - While it waits for a block, the server repeats its last acknowledgment every 2 seconds. Only a new block starts the 30 seconds again.
 - A repeated request for an unfinished upload starts nothing, and is answered by that next reminder.
+- A port carries one upload at a time. A write request for another name, from the address and port of an unfinished upload, ends that upload: its draft is removed and it sends nothing more. But if its final block has already come, its proof may still be stored and acknowledged.
+- That request starts nothing. It gets one error 0, which says to send the proof again, or error 2 or 4 if its name or mode is bad. The port's next request is served as usual.
+- Names are compared byte for byte. A download request ends no upload, and nor does a write request whose name or mode lacks its closing zero byte.
+- An upload is unfinished until it sends its final acknowledgment or an error, or handles its station's error.
 - A request that's repeated after its upload has finished counts as a new one, so it gets error 6 while the proof is there.
 - A repeated final block is acknowledged for 90 seconds, unless the server stops first. A station that then starts again gets error 6, and its proof is there.
 - One address may have 128 unfinished uploads, and gets error 0 for more.

@@ -1,47 +1,99 @@
-// Decides which requests start an upload.
+// Decides which requests start an upload, and which end one.
 must only panic explicitly
 
 import addr
+import tasks
 import ./proof_name { ProofName }
 
 // So that one faulty station can't take all of the server's sockets.
 const max_uploads_per_address = 128
 
-shared port Unfinished = Uploads { admit, release }
+const upload_ended = tasks.Notify.new()
+
+shared port Unfinished = Uploads { admit, end_other, has, release }
 
 default Unfinished = Uploads {}
 
-pub data Upload { station: addr.Endpoint, name: ProofName }
+// A station's address and port. The zone tells apart link-local addresses on different networks.
+pub data Source { endpoint: addr.Endpoint, zone: u32 = 0 }
 
-// An upload counts as unfinished until this is dropped.
-pub unique type Slot { upload: Upload } cleanup Unfinished.release(upload)
+// An upload counts as unfinished until this is released or dropped, or its port asks for another
+// name. The id tells it from that port's later uploads.
+pub unique type Slot { pub readonly source: Source, id: Int } cleanup Unfinished.release(source, id)
 
 pub type Admission = admitted(Slot) | repeat | too_many
 
-type Uploads { list: List<Upload> = [] }
+pub data SlotEnded {}
 
-pub fn ask(upload: Upload) -> Admission { Unfinished.admit(upload) }
-
-fn Uploads.admit(edit self, upload: Upload) -> Admission {
-  // A request is turned away only for what its own address is doing.
-  claim (result is :repeat) == (old @list).has(upload)
-  claim (result is :admitted(_))
-    == (not (old @list).has(upload)
-      and (old @list).count(other => other.station.address == upload.station.address) < 128)
-
-  claim @list == if result is :admitted(_) { old @list + [upload] } else { old @list }
-
-  if @list.has(upload) { return :repeat }
-  from_address = @list.count(other => other.station.address == upload.station.address)
-  if from_address >= max_uploads_per_address { return :too_many }
-  @list.push(upload)
-  :admitted(Slot { upload })
+pub SlotEnded is Shown {
+  fn text(self) -> LogLine { "the station asked for another name" }
 }
 
-fn Uploads.release(edit self, upload: Upload) {
-  claim every other: Upload {
-    @list.has(other) == (other != upload and (old @list).has(other))
+data Upload { id: Int, name: ProofName }
+
+// A port carries one upload at a time.
+type Uploads { by_source: Map<Source, Upload> = Map(), next_id: Int = 0 }
+
+// Ends this port's unfinished upload unless it has this name, and returns whether one was ended.
+pub fn end_other(source: Source, name: [u8]) -> Bool { Unfinished.end_other(source, name) }
+
+// Call `end_other` first, since any upload that the port still has makes this a repeat.
+pub fn ask(source: Source, name: ProofName) -> Admission { Unfinished.admit(source, name) }
+
+// Another task can end the upload at any wait, so call this after each one.
+pub fn Slot.check(self) fails SlotEnded {
+  if not Unfinished.has(@source, @id) { fail SlotEnded {} }
+}
+
+// This is woken when a request ends the upload.
+pub fn Slot.end_notice(self) -> tasks.Notify { upload_ended.derive(@id) }
+
+// Frees the port for its next upload. Returns false if this one had ended already.
+pub fn Slot.release(self) -> Bool { Unfinished.release(@source, @id) }
+
+fn Uploads.has(self, source: Source, id: Int) -> Bool { @by_source.get(source)?.id == id }
+
+fn Uploads.admit(edit self, source: Source, name: ProofName) -> Admission {
+  // A request is turned away only for what its own address is doing.
+  claim (result is :repeat) == (old @by_source).has(source)
+  claim (result is :admitted(_))
+    == (not (old @by_source).has(source)
+      and (old @by_source).count((other, _) => other.endpoint.address == source.endpoint.address)
+        < 128)
+
+  claim if result is :admitted(slot) {
+    slot.source == source and @by_source.get(source) == Upload { id: slot.id, name }
+  } else {
+    @by_source.get(source) == (old @by_source).get(source)
   }
 
-  @list.retain(other => other != upload)
+  claim every other: Source {
+    other == source or @by_source.get(other) == (old @by_source).get(other)
+  }
+
+  if @by_source.has(source) { return :repeat }
+  from_address = @by_source.count((other, _) => other.endpoint.address == source.endpoint.address)
+  if from_address >= max_uploads_per_address { return :too_many }
+  id = @next_id
+  @next_id += 1
+  @by_source[source] = Upload { id, name }
+  :admitted(Slot { source, id })
+}
+
+fn Uploads.end_other(edit self, source: Source, name: [u8]) -> Bool {
+  upload = @by_source.get(source) else return false
+  if Text(upload.name).bytes == name { return false }
+  upload_ended.derive(upload.id).wake_all()
+  _ = @by_source.swap_remove(source)
+  true
+}
+
+fn Uploads.release(edit self, source: Source, id: Int) -> Bool {
+  claim result == ((old @by_source).get(source)?.id == id)
+  claim every other: Source {
+    @by_source.get(other)
+      == if other == source and result { none } else { (old @by_source).get(other) }
+  }
+
+  @has(source, id) and @by_source.swap_remove(source) is not none
 }

@@ -2,7 +2,7 @@
 import io
 import net
 import tasks
-import ./admission { Upload }
+import ./admission { Source }
 import ./capacity
 import ./folder { ProofFolder }
 import ./link { Datagram, Link }
@@ -28,16 +28,25 @@ fn answer(caller: Link, bytes: [u8], host: Host, proofs: ProofFolder) {
   // Repeats are answered after each proof that was stored, and never after a failure.
   claim after transfer.store_proof returned _ { transfer.linger called }
   claim before transfer.linger(station, progress) {
-    any transfer.store_proof(from, _, _) returned stored { from == station and stored == progress }
+    any transfer.store_proof(from, _, _, _) returned stored {
+      from == station and stored == progress
+    }
   }
 
   // The upload belongs to whoever asked for it.
-  claim before transfer.store_proof(station, _, _) { station.peer == caller.peer }
+  claim before transfer.store_proof(station, _, _, _) { station.peer == caller.peer }
 
   request = packet.parse(bytes)
   if not request.deserves_answer() { return }
+
+  // A station that has dropped an upload could take its acknowledgments for answers to this
+  // request, even a bad one. So that upload ends first, and the station has to start afresh.
+  source = source_of(caller)
+  has_ended_upload = request is :write_request(asked, _) and admission.end_other(source, asked)
   name = requested_name(request) catch refusal { return caller.refuse(refusal) }
-  slot = match take admission.ask(Upload { station: caller.endpoint(), name }) {
+  if has_ended_upload { return caller.refuse(:port_in_use) }
+
+  slot = match take admission.ask(source, name) {
     :admitted(slot) => slot
     :too_many => return caller.refuse(:busy)
 
@@ -49,13 +58,16 @@ fn answer(caller: Link, bytes: [u8], host: Host, proofs: ProofFolder) {
   // Each upload gets a port of its own, which is its transfer ID.
   socket = net.listen_udp(host, 0) catch e {
     Log.line("couldn't open a socket for {caller}: {e}")
-    return caller.refuse(:busy)
+    return transfer.refuse(caller, slot, :busy)
   }
 
   station = Link { ..caller, socket: socket.id() }
-  progress = transfer.run(station, proofs, name) else return
-  _ = take slot
+  progress = transfer.run(station, slot, proofs, name) else return
   transfer.linger(station, progress)
+}
+
+fn source_of(caller: Link) -> Source {
+  Source { endpoint: caller.endpoint(), zone: caller.peer.zone }
 }
 
 // Whether this datagram begins with a write request's opcode, this name and a zero byte.

@@ -1,6 +1,7 @@
 // One upload, on a socket of its own, from its first acknowledgment to its last.
 import io
 import tasks
+import ./admission { Slot, SlotEnded }
 import ./folder { Draft, ProofFolder }
 import ./link { Datagram, Link }
 import ./packet { Refusal }
@@ -25,13 +26,13 @@ StationGaveUp is Shown {
 }
 
 // Receives a proof. If that fails, it tells the station why and returns none.
-pub fn run(station: Link, proofs: ProofFolder, name: ProofName) -> Progress? {
-  progress = store_proof(station, proofs, name) catch e {
+pub fn run(station: Link, slot: Slot, proofs: ProofFolder, name: ProofName) -> Progress? {
+  progress = store_proof(station, slot, proofs, name) catch e {
     Log.line("dropped {Text(name)} from {station}: {e}")
     match e {
-      Refusal(refusal) => station.refuse(refusal)
-      io.Error(error) => station.refuse(refusal_for(error))
-      StationGaveUp(_) => {}
+      Refusal(refusal) => refuse(station, slot, refusal)
+      io.Error(error) => refuse(station, slot, refusal_for(error))
+      StationGaveUp(_) | SlotEnded(_) => {}
     }
 
     return none
@@ -41,9 +42,14 @@ pub fn run(station: Link, proofs: ProofFolder, name: ProofName) -> Progress? {
   progress
 }
 
-fn store_proof(station: Link, proofs: ProofFolder, name: ProofName) -> Progress {
+// Ends an upload with an error. One that its station has ended sends nothing more.
+pub fn refuse(station: Link, slot: Slot, refusal: Refusal) {
+  if slot.release() { station.refuse(refusal) }
+}
+
+fn store_proof(station: Link, slot: Slot, proofs: ProofFolder, name: ProofName) -> Progress {
   // Each block is asked for once, in order, and none is asked for after a short one.
-  claim before next_block(from, progress) {
+  claim before next_block(from, _, progress) {
     from == station and progress.blocks == Draft.write.calls.size and not has_final_block()
   }
 
@@ -86,13 +92,17 @@ fn store_proof(station: Link, proofs: ProofFolder, name: ProofName) -> Progress 
   var draft = proofs.new_draft()
   var progress = Progress {}
   while not progress.is_complete {
+    slot.check()
     station.acknowledge(progress.blocks)
-    body = next_block(station, progress)
+    body = next_block(station, slot, progress)
     draft.write(progress.offset(), body)
     progress.advance(body.size)
   }
 
   proofs.publish(draft, name)
+
+  // The station may ask for its next upload as soon as it hears this.
+  _ = slot.release()
   station.acknowledge(progress.blocks)
   progress
 }
@@ -112,7 +122,7 @@ spec fn is_block(datagram: Datagram, station: Link, number: Int) -> Bool {
 }
 
 // Only a new block ends the wait, so repeats and strays can't keep an upload alive.
-fn next_block(station: Link, progress: Progress) -> List<u8> {
+fn next_block(station: Link, slot: Slot, progress: Progress) -> List<u8> {
   claim if succeeds {
     any link.receive returned :ok(datagram) {
       is_block(datagram, station, Int(progress.blocks) + 1) and result == datagram.bytes[4..]
@@ -121,7 +131,7 @@ fn next_block(station: Link, progress: Progress) -> List<u8> {
 
   deadline = Clock.monotonic() + patience
   loop {
-    body = tasks.limit_waits(reminder_interval, () => wait_for_block(station, progress))
+    body = tasks.limit_waits(reminder_interval, () => wait_for_block(station, slot, progress))
     if body is some(bytes) { return bytes }
     if tasks.is_canceled() { fail Refusal.stopping }
     if Clock.monotonic() >= deadline { fail Refusal.timed_out }
@@ -154,7 +164,7 @@ pub fn linger(station: Link, progress: Progress) {
 }
 
 // Returns none if the wait is interrupted.
-fn wait_for_block(station: Link, progress: Progress) -> List<u8>? {
+fn wait_for_block(station: Link, slot: Slot, progress: Progress) -> List<u8>? {
   // Each datagram is handled as it came.
   claim before handle(from, so_far, datagram) {
     from == station
@@ -164,13 +174,26 @@ fn wait_for_block(station: Link, progress: Progress) -> List<u8>? {
   }
 
   claim before link.receive(_) { link.receive.calls.size == handle.calls.size }
-  claim after link.receive returned :ok(_) { handle called }
+  claim after link.receive returned :ok(_) { handle called or Slot.check failed _ }
 
-  while link.receive(station.socket) is :ok(datagram) {
-    if handle(station, progress, datagram) is some(body) { return body }
+  while receive_unless_ended(station, slot) is :ok(datagram) {
+    new_block = handle(station, progress, datagram) catch StationGaveUp(e) {
+      // Its next request may come while the draft is being removed.
+      _ = slot.release()
+      fail e
+    }
+
+    if new_block is some(body) { return body }
   }
 
   none
+}
+
+fn receive_unless_ended(station: Link, slot: Slot) -> tasks.Next<Datagram> {
+  slot.check()
+  received = tasks.cancel_on_wake(slot.end_notice(), () => link.receive(station.socket))
+  slot.check()
+  received
 }
 
 // Returns what a new block holds, and deals with any other datagram.
