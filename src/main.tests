@@ -6,8 +6,8 @@ import server/scenarios {
 }
 import unix
 import ./stations {
-  ack, ask, begin, block, error, error_code, full, is_accepted_within, receive, send, try_begin,
-  upload, write_request,
+  QuickStation, ack, ask, begin, block, error, error_code, full, is_accepted_within, receive, send,
+  try_begin, upload, write_request,
 }
 
 with scenarios
@@ -171,6 +171,103 @@ test "a request with a bad name or mode is refused for that, and still ends its 
   })
 }
 
+test "a repeated request ends nothing, and nor does one from another port or address" {
+  with_server(() => {
+    ann = QuickStation("127.0.0.1", 5000)
+    first = ann.begin("a.svg")
+    expect ann.deliver(first, 1, full("a"))
+    ann.request("a.svg")
+
+    bo = QuickStation("127.0.0.1", 5001)
+    cy = QuickStation("127.0.0.2", 5000)
+    (second, third) = (bo.begin("b.svg"), cy.begin("c.svg"))
+    expect ann.deliver(first, 2, "a") and bo.deliver(second, 1, "b") and cy.deliver(third, 1, "c")
+    expect ann.receive() is none and bo.receive() is none and cy.receive() is none
+    expect read_file("proofs/a.svg") == "{full("a")}a"
+    expect read_file("proofs/b.svg") == "b" and read_file("proofs/c.svg") == "c"
+  })
+}
+
+test "a station may send proof after proof from one port, with no pause" {
+  with_server(() => {
+    ann = QuickStation("127.0.0.1", 5000)
+    var uploads = List<net.Peer>()
+    for i in 0..300 {
+      uploads.push(ann.begin("{i}.svg"))
+      expect ann.deliver(uploads[i], 1, full("a")) and ann.deliver(uploads[i], 2, i.zero_pad(88))
+    }
+
+    expect ann.deliver(uploads[0], 2, 0.zero_pad(88))
+    for i in 0..300 {
+      expect read_file("proofs/{i}.svg") == "{full("a")}{i.zero_pad(88)}"
+    }
+  })
+}
+
+test "a port is free as soon as its upload has ended, however the tasks take turns" {
+  ending = each(block(1, "OPEN"), ack(1))
+  with_server(() => {
+    ann = QuickStation("127.0.0.1", 5000)
+    simulate(only: [], () => {
+      ann.send(ann.begin("bakery.svg"), ending)
+      expect ann.receive() is not none
+      expect ann.deliver(ann.begin("dentist.svg"), 1, "DENTIST")
+    })
+  })
+}
+
+test "a station that gives up with an error may ask for another name at once" {
+  with_server(() => {
+    ann = QuickStation("127.0.0.1", 5000)
+    old_upload = ann.begin("bakery.svg")
+    ann.send(old_upload, error(0))
+    expect ann.deliver(ann.begin("dentist.svg"), 1, "DENTIST")
+  })
+}
+
+test "once a station is told to send again, no block gets into its old upload" {
+  with_server(() => {
+    ann = QuickStation("127.0.0.1", 5000)
+    old_upload = ann.begin("bakery.svg")
+    expect ann.deliver(old_upload, 1, full("a"))
+    simulate(only: [], () => {
+      // The server may handle these in any order.
+      ann.send(old_upload, block(1, full("a")))
+      ann.send(old_upload, block(2, full("b")))
+      ann.request("dentist.svg")
+      while ann.receive() is some((reply, sender)) and error_code(reply) != 0 {
+        expect sender == old_upload
+      }
+
+      // An acknowledgment that was already on its way can arrive after the error.
+      ann.send(old_upload, block(3, "DENTIST"))
+      if ann.receive() is some((reply, _)) { expect reply == ack(1) or reply == ack(2) }
+      expect ann.receive() is none
+    })
+
+    expect io.list_names("proofs") == [".incoming"] and draft_count() == 0
+  })
+}
+
+test "an upload that's ended while it's being stored sends no second error" {
+  is_name_taken = each(false, true)
+  with_server(() => {
+    ann = QuickStation("127.0.0.1", 5000)
+    old_upload = ann.begin("bakery.svg")
+    if is_name_taken { expect upload("bo", "bakery.svg", "OPEN") }
+    set_disk_fault(:slow(100ms))
+    ann.send(old_upload, block(1, "OPEN"))
+    wait(50ms)
+    ann.request("dentist.svg")
+
+    var replies = List<List<u8>>()
+    while ann.receive() is some((reply, _)) { replies.push(reply) }
+    expect error_code(replies[0]) == 0
+    expect replies[1..] == if is_name_taken { [] } else { [ack(1)] }
+    expect read_file("proofs/bakery.svg") == "OPEN" and draft_count() == 0
+  })
+}
+
 test "an address may have 128 uploads at once, and finished ones don't count" {
   with_server(() => {
     _ = tasks.map_index(128, i => begin("station-{i}", "{i}.svg"))
@@ -251,6 +348,17 @@ test "a request that was repeated while it waited starts one upload, and doesn't
     expect upload("ed", "ed.svg", "OPEN")
     expect send("di", block(2, "b")) == ack(2)
     expect read_file("proofs/di.svg") == "{full("a")}b"
+  })
+}
+
+test "a full server ends a port's upload when it reads the request, and frees its place" {
+  with_room_for_three(() => {
+    for station in ["ann", "bo", "cy"] { _ = begin(station, "{station}.svg") }
+    expect ask("ann", write_request("dentist.svg")).is_empty() and draft_count() == 3
+
+    expect send("bo", error(0)).is_empty()
+    expect error_code(receive("ann", 100ms)) == 0 and draft_count() == 1
+    expect upload("ann", "dentist.svg", "DENTIST") and upload("di", "di.svg", "OPEN")
   })
 }
 

@@ -1,6 +1,7 @@
 // Plays drafting stations in a scene. The packets are spelled out from RFC 1350, and don't use the
 // server's own code.
 import net
+import tasks
 import server/scenarios { udp_connect_to, write_bytes }
 
 pub fn write_request(name: [u8], mode: Str = "octet") -> List<u8> {
@@ -72,4 +73,38 @@ pub fn full(letter: Str) -> Text { letter.repeat(512) }
 fn port_of(address: Str) -> net.Port? {
   (_, digits) = address.cut_last(':')
   net.Port.of(try (try digits).to_int())
+}
+
+// A station with a socket of its own, which can choose its address and needn't pause after a reply.
+pub type QuickStation { socket: net.Socket }
+
+pub fn QuickStation.new(address: Host, port: net.Port) -> QuickStation {
+  QuickStation { socket: net.listen_udp(address, port) }
+}
+
+pub fn QuickStation.request(self, name: Str) {
+  _ = Udp.send(@socket, "127.0.0.1", scenarios.port, write_request(name))
+}
+
+pub fn QuickStation.send(self, to: net.Peer, bytes: [u8]) { _ = Udp.reply(@socket, to, bytes) }
+
+// Returns the next datagram and its sender, if one arrives within a second.
+pub fn QuickStation.receive(self) -> (List<u8>, net.Peer)? {
+  var bytes = List<u8>()
+  :ok(_, sender) =
+    tasks.limit_waits(1s, () => Udp.receive(@socket, edit bytes, 516)) else return none
+  (bytes, sender)
+}
+
+pub fn QuickStation.begin(self, name: Str) -> net.Peer {
+  @request(name)
+  (reply, upload) = @receive() else panic("the request got no answer")
+  if reply != ack(0) { panic("the request wasn't accepted") }
+  upload
+}
+
+// Sends a block, and returns whether the next datagram acknowledges it.
+pub fn QuickStation.deliver(self, to: net.Peer, number: u16, body: [u8]) -> Bool {
+  @send(to, block(number, body))
+  @receive() == (ack(number), to)
 }
