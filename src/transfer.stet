@@ -177,13 +177,7 @@ fn wait_for_block(station: Link, slot: Slot, progress: Progress) -> List<u8>? {
   claim after link.receive returned :ok(_) { handle called or Slot.check failed _ }
 
   while receive_unless_ended(station, slot) is :ok(datagram) {
-    new_block = handle(station, progress, datagram) catch StationGaveUp(e) {
-      // Its next request may come while the draft is being removed.
-      _ = slot.release()
-      fail e
-    }
-
-    if new_block is some(body) { return body }
+    if handle(station, progress, datagram) is some(body) { return body }
   }
 
   none
