@@ -596,6 +596,36 @@ test "a second server is kept out after somebody removes the drafts' subfolder" 
 
 fn mode_of(path: Path) -> Int? { file_details.metadata(path, follow: false)?.mode }
 
+test "while the folder is moved away, requests are refused, and it comes back as it was" {
+  with_server(() => {
+    file_details.chmod("proofs", 0o2770)
+    io.rename("proofs", "archive")
+    since = checkpoint()
+    refusal = ask("ann", write_request("a.svg"))
+    expect error_code(refusal) == 0 and refusal.contains("the folder is missing")
+    expect since.was_logged("the folder is missing") and not io.exists("proofs")
+
+    io.rename("archive", "proofs")
+    expect upload("ann", "a.svg", "OPEN") and read_file("proofs/a.svg") == "OPEN"
+    expect mode_of("proofs") == 0o2770 and keeps_out_second_server()
+  })
+}
+
+const shop_options = ["--listen", "127.0.0.1:8090", "--folder", "shop/proofs"]
+
+test "only a start creates the folder above, and uploads go on once somebody has made both" {
+  scenarios.run(main, settings: shop_options, () => {
+    expect io.exists("shop/proofs")
+    io.remove_tree("shop")
+    expect error_code(ask("ann", write_request("a.svg"))) == 0 and not io.exists("shop")
+
+    io.make_folders("shop/proofs")
+    file_details.chmod("shop/proofs", 0o770)
+    expect upload("ann", "a.svg", "OPEN") and read_file("shop/proofs/a.svg") == "OPEN"
+    expect mode_of("shop/proofs") == 0o770 and keeps_out_second_server("shop/proofs")
+  })
+}
+
 test "a folder that's moved away is made again, durably, and a second server is kept out of it" {
   with_server(() => {
     io.rename("proofs", "archive")
