@@ -37,7 +37,11 @@ claim never uses io.Folder.rename_new except [folder.ProofFolder.publish]
 claim never uses folder.ProofFolder.publish except [transfer.store_proof]
 claim never uses io.Folder.remove except [folder.discard]
 
-// Likewise, these are the only ways to acknowledge a block.
+// These can bring back the shared folder, or one above it, so only the start may call them.
+claim never uses io.make_folders except [folder.open]
+claim never uses io.make_private_folders except [folder.open]
+
+// These are the only ways to acknowledge a block.
 claim never uses Udp.reply except [link.Link.acknowledge, link.Link.refuse]
 claim never uses link.Link.acknowledge except [transfer.store_proof, transfer.linger]
 claim never uses transfer.linger except [requests.answer]

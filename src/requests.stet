@@ -13,6 +13,9 @@ import ./transfer
 // Gives each datagram a task of its own, until it's canceled or the socket fails. While the server
 // is full, datagrams wait unread in the socket's queue.
 pub fn serve(socket: net.SocketId, host: Host, proofs: ProofFolder) {
+  // That would create a folder that's missing.
+  claim never uses folder.open
+
   tasks.workers<Datagram>(
     max_tasks: capacity.of_this_process(),
     limits: tasks.request_limits,
