@@ -5,7 +5,6 @@
 - **Is 32 MiB enough for a drawing?** RFC 1350 doesn't say what follows block 65,535. If numbers started again, a number alone couldn't tell a new block from a repeat, so larger files are refused.
 - **How does a station send a corrected proof?** Nothing is overwritten, so it needs a new name, or somebody has to remove the old file first.
 - **Should one busy station be able to make the others wait?** A finished upload keeps its place for 90 seconds, but doesn't count toward its address's 128. So a station that sends hundreds of small proofs in that time can fill the server. Counting them would refuse an honest batch instead, and a shorter time would miss curl's repeat of a final block.
-- **Should a folder that has gone missing be created again?** It is, with the default owner and permissions, so a folder that was kept to one group comes back readable by all. The alternative is to refuse uploads until somebody puts it back.
 
 ## Rules that must always hold
 1. Nobody sees half a drawing: a proof appears only after its final block is stored, even if the server crashes.
@@ -20,6 +19,7 @@
 10. A full server doesn't harm the uploads that it has accepted.
 11. Once the server has handled a port's request for another name, no later block goes into the upload that the port had unfinished.
 12. No request from another address or port can end an upload.
+13. A running server never creates the shared folder, or any folder above it.
 
 ## Other rules
 - A name is 1 to 255 bytes of UTF-8, with no slash, backslash, leading dot, control character or change of text direction. Any other gets error 2.
@@ -39,8 +39,9 @@
 - One address may have 128 unfinished uploads, and gets error 0 for more.
 - The server holds a little under half as many uploads as it may open files (464 for 1,024), or one for each 128 KB of a memory limit if that's fewer. Those that finished in the last 90 seconds count. Further requests wait, and are served in order. If the system's queue for the port overflows, the request is lost and its station has to repeat it.
 - A shutdown drops unfinished uploads with error 0.
-- The folder is created if it's missing. Drafts that a crash left are removed at the next start.
+- A start creates the folder if it's missing, and removes the drafts that a crash left.
+- While the folder is missing, or a file has its name, a request that would start an upload gets error 0. That and the log say that the folder is missing.
 - A draft is a regular file in `.incoming` that's named by a UUID. Anything else there is left alone.
 - If another program changes, replaces or removes a draft, its upload gets error 0 at its final block.
-- If `.incoming` is a symbolic link, the server doesn't start. If it becomes one later, uploads get error 0 until it's removed.
-- If the folder is moved, removed or replaced by a copy while the server runs, the unfinished uploads get error 0 at their final blocks, and their drafts go with it. The next request creates the folder again, or uses the one that now has its name. While another server has that one, requests get error 0.
+- If `.incoming` is a symbolic link, the server doesn't start. If it becomes one later, uploads get error 0 until it's removed. The same goes for one that another user may have put there. One that's removed is made again.
+- If the folder is moved, removed or replaced by a copy while the server runs, the unfinished uploads get error 0 at their final blocks, and their drafts go with it. The next request uses whichever folder has the name, and leaves its owner and permissions alone. While another server has that one, requests get error 0.

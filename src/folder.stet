@@ -6,8 +6,10 @@
 //
 // capacity.stet relies on an upload having at most one file open here whenever it waits.
 import crc
+import file_details
 import io
 import tasks
+import unix
 import uuid { Uuid }
 import ./folder_lock
 import ./proof_name { ProofName }
@@ -24,6 +26,12 @@ pub unique type Draft {
   file: io.File,
   checksum: u32 = 0,  // of the blocks that have been written, in that order
 } cleanup discard(root, id)
+
+pub data FolderMissing {}
+
+pub FolderMissing is Shown {
+  fn text(self) -> LogLine { "the folder is missing" }
+}
 
 // Creates the folder if it's missing, and removes the drafts that a crash left. Fails with :busy if
 // another server is using it.
@@ -57,6 +65,22 @@ fn make_drafts_folder(root: Path) fails io.Error {
   io.make_private_folders(path, durable: false)
 }
 
+// Does the same for a running server. It goes through the open folder, since making the subfolder
+// by its path would also bring back a folder that has just been moved away.
+fn restore_drafts_folder(folder: io.Folder) fails io.Error {
+  folder.make_folders(drafts, mode: 0o700, durable: false)
+  found = file_details.metadata_in(folder, drafts) else fail folder.error(drafts, :missing)
+  if may_be_planted(found, file_details.metadata_of(folder)) { fail folder.error(drafts, :denied) }
+}
+
+// Whether another user may have put the subfolder there, by `io.make_private_folders`'s rule.
+fn may_be_planted(subfolder: unix.Metadata, folder: unix.Metadata) -> Bool {
+  (superuser, server) = (0, Process.user())
+  if [superuser, server, folder.user].has(subfolder.user) { return false }
+  if folder.user == server { return (folder.mode & 0o002) != 0 }
+  folder.user != superuser or (folder.mode & 0o022) != 0
+}
+
 pub spec fn is_draft_path(path: Str) -> Bool {
   path.starts_with(".incoming/") and uuid.is_uuid_text(path.bytes[10..])
 }
@@ -67,7 +91,7 @@ pub fn ProofFolder.has(self, name: ProofName) -> Bool fails io.Error {
   io.exists("{@root}/{Text(name)}")
 }
 
-pub fn ProofFolder.new_draft(self) -> Draft fails io.Error {
+pub fn ProofFolder.new_draft(self) -> Draft fails io.Error | FolderMissing {
   // Dropping the draft removes the file that was created for it, and no other.
   claim if succeeds {
     result.root == @root and any io.Folder.create_new(_, path, _, _, _) returned file {
@@ -76,10 +100,14 @@ pub fn ProofFolder.new_draft(self) -> Draft fails io.Error {
   }
 
   // Somebody who tidies up may have removed or replaced the folder, or the drafts' subfolder.
-  if not folder_lock.is_on(io.stat(@root)) { io.make_folders(@root) }
+  found = io.stat(@root)
+  if found?.kind != :folder { fail FolderMissing {} }
+
+  // Whoever put a new folder there may not have synced its name, and its proofs depend on that.
+  if not folder_lock.is_on(found) { io.sync_parent(@root) }
   folder = io.Folder.open_to_edit(@root)
   if not folder_lock.is_on(folder.stat()) { folder_lock.acquire(folder) }
-  make_drafts_folder(@root)
+  restore_drafts_folder(folder)
 
   id = uuid.v4(Random.bytes(16))
   file = folder.create_new(draft_path(id), replacing: none)

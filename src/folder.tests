@@ -1,7 +1,7 @@
 import file_details
 import system { FakeDisk }
 
-with Fs, Disk, FileInfo, FileControl = FakeDisk.new()
+with Fs, Disk, FileInfo, FileControl = FakeDisk.new(), Process = unix.FakeProcess.new()
 
 const old_draft = "316f7b39-bfe7-4597-8c83-9d94c390cf82"
 
@@ -102,6 +102,53 @@ test "uploads go on after somebody removes the drafts' subfolder" {
   io.remove_tree("proofs/.incoming")
   folder.publish(draft_of(folder, "OPEN"), sign())
   expect folder.has(sign())
+}
+
+test "nothing is made while the folder is missing, even if something else has its name" {
+  folder = open("proofs")
+  io.rename("proofs", "archive")
+  match each(0..3) {
+    0 => io.save("proofs", "OPEN")
+    1 => file_details.make_symlink("nowhere", "proofs")
+    else => {}
+  }
+
+  names = io.list_names(".")
+  expect folder.new_draft() fails FolderMissing {}
+  expect io.list_names(".") == names
+}
+
+test "a new folder outlasts a power cut once it has a proof" {
+  folder = open("proofs")
+  io.remove_tree("proofs")
+  io.make_folders("proofs", durable: false)
+  folder.publish(draft_of(folder, "OPEN"), sign())
+
+  Disk.restart(each(0..10))
+  expect io.read_text("proofs/sign.svg") == "OPEN"
+}
+
+test "a running server refuses another user's subfolder just when a start would" {
+  Fs.ignores_modes = true
+  folder = open("proofs")
+  file_details.chown("proofs", each(0, 1000, 1001), none)
+  file_details.chmod("proofs", each(0o755, 0o2770, 0o757, 0o1777))
+  file_details.chown("proofs/.incoming", each(0, 1000, 1001, 1002), none)
+  Fs.user = 1000
+  Process.own_user = 1000
+
+  would_start = {
+    make_drafts_folder("proofs")
+    true
+  } catch _ {
+    false
+  }
+
+  if would_start {
+    _ = folder.new_draft()
+  } else {
+    expect folder.new_draft() fails io.Error { reason: :denied, .. }
+  }
 }
 
 test "on a disk that ignores case, a proof can't be replaced by another spelling" {

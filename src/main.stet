@@ -20,6 +20,8 @@ claim never uses files except [
   files.read,
   io.make_folders,
   io.make_private_folders,
+  io.sync_parent,
+  io.Folder.make_folders,
   io.Folder.lock,
   io.Folder.open_to_edit,
   io.Folder.create_new,
@@ -65,6 +67,11 @@ claim before io.Folder.rename_new(opened, _, to, _, into) {
 // No file is created but a draft, in that folder.
 claim before io.Folder.create_new(opened, path, _, _, _) {
   is_given_folder(opened) and folder.is_draft_path(path)
+}
+
+// Once it has started, the server makes no folder but the drafts' subfolder.
+claim before io.Folder.make_folders(opened, path, _, _) {
+  is_given_folder(opened) and path == ".incoming"
 }
 
 // Old drafts are removed from no other folder.

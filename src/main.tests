@@ -626,17 +626,29 @@ test "only a start creates the folder above, and uploads go on once somebody has
   })
 }
 
-test "a folder that's moved away is made again, durably, and a second server is kept out of it" {
+test "a new folder keeps its proofs through a power cut, and a second server is kept out of it" {
   with_server(() => {
     io.rename("proofs", "archive")
+    io.make_folders("proofs", durable: false)
     arrived = simulate(only: [], () => tasks.map_index(3, i => upload("{i}", "{i}.svg", "OPEN")))
     expect arrived == [true, true, true] and keeps_out_second_server()
-
-    // Reviewers can open it, as they could the old one.
-    expect mode_of("proofs") == mode_of("archive")
+    expect mode_of("proofs/.incoming") == 0o700
 
     power_loss()
     for i in 0..3 { expect read_file("proofs/{i}.svg") == "OPEN" }
+  })
+}
+
+test "an upload that's ended while a new folder is being synced is never acknowledged" {
+  with_server(() => {
+    io.rename("proofs", "archive")
+    io.make_folders("proofs")
+    set_disk_fault(:slow(100ms))
+    ann = QuickStation("127.0.0.1", 5000)
+    ann.request("bakery.svg")
+    ann.request("dentist.svg")
+    expect ann.receive() is some((reply, _)) and error_code(reply) == 0
+    expect ann.receive() is none and draft_count() == 0
   })
 }
 

@@ -19,6 +19,7 @@ pub type Packet =
 pub table Refusal | code: u16 | message: Str {
   busy            | 0         | "the server is busy, so try again later"
   disk_failed     | 0         | "the proof couldn't be stored"
+  folder_missing  | 0         | "the folder is missing"
   port_in_use     | 0         | "this port had an unfinished upload, so send the proof again"
   stopping        | 0         | "the server is shutting down"
   timed_out       | 0         | "the next block didn't come in time"

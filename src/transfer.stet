@@ -2,7 +2,7 @@
 import io
 import tasks
 import ./admission { Slot, SlotEnded }
-import ./folder { Draft, ProofFolder }
+import ./folder { Draft, FolderMissing, ProofFolder }
 import ./link { Datagram, Link }
 import ./packet { Refusal }
 import ./progress { Progress }
@@ -32,6 +32,7 @@ pub fn run(station: Link, slot: Slot, proofs: ProofFolder, name: ProofName) -> P
     match e {
       Refusal(refusal) => refuse(station, slot, refusal)
       io.Error(error) => refuse(station, slot, refusal_for(error))
+      FolderMissing(_) => refuse(station, slot, :folder_missing)
       StationGaveUp(_) | SlotEnded(_) => {}
     }
 
