@@ -33,6 +33,14 @@ data Upload { id: Int, name: ProofName }
 
 // A port carries one upload at a time.
 type Uploads { by_source: Map<Source, Upload> = Map(), next_id: Int = 0 }
+  claim every _, upload in @by_source { upload.id < @next_id }
+
+  // No id is given out twice, so an upload that has ended never counts again.
+  claim every method {
+    @next_id >= old @next_id and every source, upload in @by_source {
+      upload.id >= old @next_id or (old @by_source).get(source) == upload
+    }
+  }
 
 // Ends this port's unfinished upload unless it has this name, and returns whether one was ended.
 pub fn end_other(source: Source, name: [u8]) -> Bool { Unfinished.end_other(source, name) }
@@ -42,6 +50,9 @@ pub fn ask(source: Source, name: ProofName) -> Admission { Unfinished.admit(sour
 
 // Another task can end the upload at any wait, so call this after each one.
 pub fn Slot.check(self) fails SlotEnded {
+  claim if succeeds { Unfinished.has(@source, @id) returned true }
+  claim if fails { Unfinished.has(@source, @id) returned false }
+
   if not Unfinished.has(@source, @id) { fail SlotEnded {} }
 }
 
@@ -51,7 +62,11 @@ pub fn Slot.end_notice(self) -> tasks.Notify { upload_ended.derive(@id) }
 // Frees the port for its next upload. Returns false if this one had ended already.
 pub fn Slot.release(self) -> Bool { Unfinished.release(@source, @id) }
 
-fn Uploads.has(self, source: Source, id: Int) -> Bool { @by_source.get(source)?.id == id }
+fn Uploads.has(self, source: Source, id: Int) -> Bool {
+  claim result == (@by_source.get(source) is some(upload) and upload.id == id)
+
+  @by_source.get(source)?.id == id
+}
 
 fn Uploads.admit(edit self, source: Source, name: ProofName) -> Admission {
   // A request is turned away only for what its own address is doing.
@@ -81,6 +96,14 @@ fn Uploads.admit(edit self, source: Source, name: ProofName) -> Admission {
 }
 
 fn Uploads.end_other(edit self, source: Source, name: [u8]) -> Bool {
+  claim result == ((old @by_source).get(source) is some(was) and Text(was.name).bytes != name)
+  claim @by_source.get(source) == if result { none } else { (old @by_source).get(source) }
+
+  // No request from another address or port can end an upload.
+  claim every other: Source {
+    other == source or @by_source.get(other) == (old @by_source).get(other)
+  }
+
   upload = @by_source.get(source) else return false
   if Text(upload.name).bytes == name { return false }
   upload_ended.derive(upload.id).wake_all()

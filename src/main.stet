@@ -13,6 +13,7 @@ import ./link
 import ./proof_name
 import ./requests
 import ./transfer
+import ./admission
 
 // Nothing here can replace a file, since only new ones are opened for writing, and a rename refuses
 // a name that's taken.
@@ -47,6 +48,9 @@ claim never uses io.make_private_folders except [folder.open]
 claim never uses Udp.reply except [link.Link.acknowledge, link.Link.refuse]
 claim never uses link.Link.acknowledge except [transfer.store_proof, transfer.linger]
 claim never uses transfer.linger except [requests.answer]
+
+// And this is the only way for one task to end another's upload.
+claim never uses admission.end_other except [requests.answer]
 
 // Whether this is the path that was given as --folder.
 spec fn is_given_path(path: Path) -> Bool {

@@ -37,7 +37,19 @@ fn answer(caller: Link, bytes: [u8], host: Host, proofs: ProofFolder) {
   }
 
   // The upload belongs to whoever asked for it.
-  claim before transfer.store_proof(station, _, _, _) { station.peer == caller.peer }
+  claim before transfer.store_proof(station, slot, _, _) {
+    station.peer == caller.peer and any admission.ask(source, _) returned :admitted(given) {
+      is_source_of(source, caller) and given.source == slot.source
+    }
+  }
+
+  // A request can end no upload but its own sender's, and starts nothing if it does.
+  claim before admission.end_other(source, name) {
+    is_source_of(source, caller) and asks_to_write(bytes, name)
+  }
+
+  claim before admission.ask { admission.end_other returned false }
+  claim if packet.parse(bytes) is :write_request(_, _) { admission.end_other called }
 
   request = packet.parse(bytes)
   if not request.deserves_answer() { return }
@@ -71,6 +83,10 @@ fn answer(caller: Link, bytes: [u8], host: Host, proofs: ProofFolder) {
 
 fn source_of(caller: Link) -> Source {
   Source { endpoint: caller.endpoint(), zone: caller.peer.zone }
+}
+
+spec fn is_source_of(source: Source, caller: Link) -> Bool {
+  caller.peer.endpoint() == source.endpoint and caller.peer.zone == source.zone
 }
 
 // Whether this datagram begins with a write request's opcode, this name and a zero byte.

@@ -62,6 +62,13 @@ fn store_proof(station: Link, slot: Slot, proofs: ProofFolder, name: ProofName) 
       and at == 512 * Draft.write.calls.size
   }
 
+  // No block is stored unless the upload was still unfinished after the last wait on its socket.
+  claim before Draft.write {
+    Slot.check never failed
+      and after link.receive returned _ { Slot.check(slot) returned _ }
+      and after Udp.reply returned _ { Slot.check(slot) returned _ }
+  }
+
   // There's one draft, so the one that's published is the one that was written.
   claim ProofFolder.new_draft.calls.size <= 1
 
