@@ -43,10 +43,19 @@ type Uploads { by_source: Map<Source, Upload> = Map(), next_id: Int = 0 }
   }
 
 // Ends this port's unfinished upload unless it has this name, and returns whether one was ended.
-pub fn end_other(source: Source, name: [u8]) -> Bool { Unfinished.end_other(source, name) }
+pub fn end_other(source: Source, name: [u8]) -> Bool {
+  claim before Unfinished.end_other(from, asked) { from == source and asked == name }
+  claim any Unfinished.end_other returned has_ended { result == has_ended }
+
+  Unfinished.end_other(source, name)
+}
 
 // Call `end_other` first, since any upload that the port still has makes this a repeat.
-pub fn ask(source: Source, name: ProofName) -> Admission { Unfinished.admit(source, name) }
+pub fn ask(source: Source, name: ProofName) -> Admission {
+  claim before Unfinished.admit(from, asked) { from == source and asked == name }
+
+  Unfinished.admit(source, name)
+}
 
 // Another task can end the upload at any wait, so call this after each one.
 pub fn Slot.check(self) fails SlotEnded {

@@ -8,12 +8,12 @@ import net
 import serving
 import sockets
 import tasks
+import ./admission
 import ./folder
 import ./link
 import ./proof_name
 import ./requests
 import ./transfer
-import ./admission
 
 // Nothing here can replace a file, since only new ones are opened for writing, and a rename refuses
 // a name that's taken.

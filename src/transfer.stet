@@ -63,10 +63,13 @@ fn store_proof(station: Link, slot: Slot, proofs: ProofFolder, name: ProofName) 
   }
 
   // No block is stored unless the upload was still unfinished after the last wait on its socket.
+  claim before Draft.write { Slot.check never failed }
   claim before Draft.write {
-    Slot.check never failed
-      and after link.receive returned _ { Slot.check(slot) returned _ }
-      and after Udp.reply returned _ { Slot.check(slot) returned _ }
+    after link.receive returned _ { Slot.check(slot) returned _ }
+  }
+
+  claim before Draft.write {
+    after Udp.reply returned _ { Slot.check(slot) returned _ }
   }
 
   // There's one draft, so the one that's published is the one that was written.
@@ -191,6 +194,8 @@ fn wait_for_block(station: Link, slot: Slot, progress: Progress) -> List<u8>? {
   none
 }
 
+// A wake only reaches a task that's waiting, and may come too late to stop a datagram. So the slot
+// is checked both before and after.
 fn receive_unless_ended(station: Link, slot: Slot) -> tasks.Next<Datagram> {
   slot.check()
   received = tasks.cancel_on_wake(slot.end_notice(), () => link.receive(station.socket))
