@@ -1,10 +1,7 @@
 # Notes
 
 ## Open questions
-- **May any station on the network upload?** TFTP has no sign-in and the spec names none, so anyone who can reach the port may add proofs until the disk is full.
-- **Is 32 MiB enough for a drawing?** RFC 1350 doesn't say what follows block 65,535. If numbers started again, a number alone couldn't tell a new block from a repeat, so larger files are refused.
-- **How does a station send a corrected proof?** Nothing is overwritten, so it needs a new name, or somebody has to remove the old file first.
-- **Should one busy station be able to make the others wait?** A finished upload keeps its place for 90 seconds, but doesn't count toward its address's 128. So a station that sends hundreds of small proofs in that time can fill the server. Counting them would refuse an honest batch instead, and a shorter time would miss curl's repeat of a final block.
+None.
 
 ## Rules that must always hold
 1. Nobody sees half a drawing: a proof appears only after its final block is stored, even if the server crashes.
@@ -23,7 +20,7 @@
 
 ## Other rules
 - A name is 1 to 255 bytes of UTF-8, with no slash, backslash, leading dot, control character or change of text direction. Any other gets error 2.
-- A name that anything in the folder already has gets error 6. If two stations upload one name, the first to finish gets it, and the other gets error 6 at its final block.
+- A name that anything in the folder already has gets error 6, so a corrected proof needs a new name. If two stations upload one name, the first to finish gets it, and the other gets error 6 at its final block.
 - A full disk or a proof that's too large gets error 3. Any other failure of the disk gets error 0, and may leave the whole proof in the folder if it came at the very end.
 - A block from another address or port gets error 5, as does one sent to the server's own port. Block 0, or one that's ahead of its turn, is ignored.
 - An error from the station ends its upload. So does any other packet of its own that isn't a block of at most 512 bytes, which gets error 4.
@@ -36,7 +33,7 @@
 - An upload is unfinished until it sends its final acknowledgment or an error, or handles its station's error.
 - A request that's repeated after its upload has finished counts as a new one, so it gets error 6 while the proof is there.
 - A repeated final block is acknowledged for 90 seconds, unless the server stops first. A station that then starts again gets error 6, and its proof is there.
-- One address may have 128 unfinished uploads, and gets error 0 for more.
+- One address may have 128 unfinished uploads, and gets error 0 for more. There's no quota on its proofs.
 - The server holds a little under half as many uploads as it may open files (464 for 1,024), or one for each 128 KB of a memory limit if that's fewer. Those that finished in the last 90 seconds count. Further requests wait, and are served in order. If the system's queue for the port overflows, the request is lost and its station has to repeat it.
 - A shutdown drops unfinished uploads with error 0.
 - A start creates the folder if it's missing, and removes the drafts that a crash left.
@@ -44,4 +41,4 @@
 - A draft is a regular file in `.incoming` that's named by a UUID. Anything else there is left alone.
 - If another program changes, replaces or removes a draft, its upload gets error 0 at its final block.
 - If `.incoming` is a symbolic link, the server doesn't start. If it becomes one later, uploads get error 0 until it's removed. The same goes for one that another user may have put there. One that's removed is made again.
-- If the folder is moved, removed or replaced by a copy while the server runs, the unfinished uploads get error 0 at their final blocks, and their drafts go with it. The next request uses whichever folder has the name, and leaves its owner and permissions alone. While another server has that one, requests get error 0.
+- If the folder is moved, removed or replaced by a copy while the server runs, the unfinished uploads get error 0 at their final blocks, unless it's back by then, and their drafts go with it. The next request uses whichever folder has the name, and leaves its owner and permissions alone. While another server has that one, requests get error 0.
