@@ -24,6 +24,7 @@ pub table Refusal | code: u16 | message: Str {
   stopping        | 0         | "the server is shutting down"
   timed_out       | 0         | "the next block didn't come in time"
   bad_name        | 2         | "use a plain file name, with no folder and no leading dot"
+  name_too_long   | 2         | "the next revision's name would have more than 255 bytes"
   disk_full       | 3         | "the disk is full"
   too_large       | 3         | "a proof can have at most 33553919 bytes"
   download        | 4         | "this server only accepts uploads"
@@ -31,6 +32,7 @@ pub table Refusal | code: u16 | message: Str {
   illegal_packet  | 4         | "illegal TFTP operation"
   unknown_sender  | 5         | "unknown transfer ID"
   name_taken      | 6         | "a proof with that name already exists"
+  no_number_left  | 6         | "that proof has reached revision 999"
 }
 
 pub Refusal is Shown {
