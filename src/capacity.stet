@@ -6,7 +6,7 @@ import unix
 const files_per_upload = 2
 
 // For the standard streams, the runtime, the server's socket and its lock, and for the few that one
-// upload at a time opens between two waits.
+// upload at a time opens, between two waits or while it has the turn to add a revision.
 const spare_files = 32
 
 // As in the runtime's own pools, each task gets 64 KB out of half of the memory.

@@ -4,20 +4,28 @@
 // Other people can write to the folder too. So files in it are reached through an `io.Folder`,
 // which follows no symbolic link.
 //
-// capacity.stet relies on an upload having at most one file open here whenever it waits.
+// capacity.stet relies on an upload having at most one file open here whenever it waits, unless it
+// has the turn.
 import crc
 import file_details
 import io
+import semaphore
 import tasks
 import unix
 import uuid { Uuid }
 import ./folder_lock
+import ./packet { Refusal }
 import ./proof_name { ProofName }
+import ./revision
 
 // The drafts are inside the folder because a rename can't cross disks.
 const drafts = ".incoming"
 
-pub type ProofFolder { root: Path }
+// One upload at a time goes from listing the revisions to becoming the latest. All proofs share the
+// turn, which bounds the files and the memory that this takes.
+pub shared port Turn = semaphore.Semaphore
+
+pub type ProofFolder { root: Path, pub readonly keeps_revisions: Bool }
 
 // A draft that isn't published is removed when it's dropped, however its upload ends.
 pub unique type Draft {
@@ -35,7 +43,7 @@ pub FolderMissing is Shown {
 
 // Creates the folder if it's missing, and removes the drafts that a crash left. Fails with :busy if
 // another server is using it.
-pub fn open(root: Path) -> ProofFolder fails io.Error {
+pub fn open(root: Path, keeps_revisions: Bool = false) -> ProofFolder fails io.Error {
   // Another server's drafts are left alone.
   claim before discard(from, _) { from == root and has_locked(root) }
   claim if succeeds { has_locked(root) }
@@ -48,7 +56,7 @@ pub fn open(root: Path) -> ProofFolder fails io.Error {
     if entry.stat.kind is :file and uuid.parse(entry.name) is some(id) { discard(root, id) }
   }
 
-  ProofFolder { root }
+  ProofFolder { root, keeps_revisions }
 }
 
 spec fn has_locked(root: Path) -> Bool {
@@ -128,10 +136,12 @@ pub fn Draft.write(edit self, at: Size, bytes: [u8]) fails io.Error {
   @checksum = crc.crc32(@checksum, bytes)
 }
 
-// Gives the draft its name, durably. Fails with :exists if anything has that name by now, and with
-// :changed if another program has changed or replaced the draft.
-pub fn ProofFolder.publish(self, take draft: Draft, name: ProofName) fails io.Error {
-  claim before io.Folder.rename_new(_, _, to, _, _) { to == Text(name) }
+// Gives the draft its name, durably, and returns that name. Fails with :changed if another program
+// has changed or replaced the draft. Unless revisions are kept, it fails with :exists if anything
+// has the name by now.
+pub fn ProofFolder.publish(self, take draft: Draft, name: ProofName) -> ProofName
+    fails io.Error | Refusal {
+  claim before io.Folder.rename_new(_, _, to, _, _) { @keeps_revisions or to == Text(name) }
 
   // A draft is on the disk before it can be seen.
   claim before io.Folder.rename_new(_, from, _, _, _) {
@@ -150,17 +160,52 @@ pub fn ProofFolder.publish(self, take draft: Draft, name: ProofName) fails io.Er
   }
 
   draft.file.sync()
-  draft.check_contents()
-
-  // A durable rename would keep several files open while it waits, and a full server has none to
-  // spare. So the folder is synced afterward, once the draft is closed.
-  folder = io.Folder.open_to_edit(@root)
-  draft.check_is_in(folder)
-  folder.rename_new(draft_path(draft.id), Text(name), durable: false)
-  draft.cancel_cleanup()
+  (folder, given) = if @keeps_revisions {
+    // The draft is handed over, since removing it takes spare files too.
+    var waiting = some(draft)
+    semaphore.with_permit(Turn, () => {
+      @add_revision(waiting.take() else panic("this runs once"), name)
+    }) catch tasks.CancelReason(_) {
+      fail Refusal.stopping
+    }
+  } else {
+    opened = @rename(draft, name)
+    draft.cancel_cleanup()
+    (opened, name)
+  }
 
   // The proof can be seen by now, so a shutdown waits for this.
   tasks.uncanceled(forever, () => folder.sync())
+  given
+}
+
+// Makes the draft its proof's latest revision. Returns the folder that's still to be synced.
+fn ProofFolder.add_revision(self, take draft: Draft, asked: ProofName) -> (io.Folder, ProofName) {
+  var last_tried: ProofName? = none
+  loop {
+    latest = revision.to_follow(Text(asked), io.list_names(@root))
+    name = if latest is some(found) { found.next_name() } else { asked }
+    folder = @rename(draft, name) catch error {
+      // Another program got there first, and the next listing will show that. But a disk that
+      // ignores case can go on refusing a name that it doesn't list.
+      if error.reason != :exists or name == last_tried { fail error }
+      last_tried = name
+      continue
+    }
+
+    draft.cancel_cleanup()
+    return (folder, name)
+  }
+}
+
+// A durable rename would keep several files open while it waits, and a full server has none to
+// spare. So this returns the folder, to be synced once the draft is closed.
+fn ProofFolder.rename(self, draft: Draft, name: ProofName) -> io.Folder fails io.Error {
+  draft.check_contents()
+  folder = io.Folder.open_to_edit(@root)
+  draft.check_is_in(folder)
+  folder.rename_new(draft_path(draft.id), Text(name), durable: false)
+  folder
 }
 
 // Reads the draft back, since a backup may have been restored over it during the upload.

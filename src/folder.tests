@@ -2,6 +2,7 @@ import file_details
 import system { FakeDisk }
 
 with Fs, Disk, FileInfo, FileControl = FakeDisk.new(), Process = unix.FakeProcess.new()
+with Turn = semaphore.Semaphore.new(1)
 
 const old_draft = "316f7b39-bfe7-4597-8c83-9d94c390cf82"
 
@@ -20,7 +21,7 @@ test "a draft appears only when it's published, and then outlasts a power cut" {
   draft = draft_of(folder, "OPEN")
   expect not folder.has(sign())
 
-  folder.publish(draft, sign())
+  _ = folder.publish(draft, sign())
   expect folder.has(sign()) and not has_drafts()
 
   Disk.restart(each(0..10))
@@ -30,7 +31,7 @@ test "a draft appears only when it's published, and then outlasts a power cut" {
 test "a draft can't replace a proof that arrived in the meantime" {
   folder = open("proofs")
   late = draft_of(folder, "CLOSED")
-  folder.publish(draft_of(folder, "OPEN"), sign())
+  _ = folder.publish(draft_of(folder, "OPEN"), sign())
   expect folder.publish(late, sign()) fails io.Error { reason: :exists, .. }
   expect io.read_text("proofs/sign.svg") == "OPEN" and not has_drafts()
 }
@@ -100,7 +101,7 @@ test "a second server can't open the folder, and leaves the drafts alone" {
 test "uploads go on after somebody removes the drafts' subfolder" {
   folder = open("proofs")
   io.remove_tree("proofs/.incoming")
-  folder.publish(draft_of(folder, "OPEN"), sign())
+  _ = folder.publish(draft_of(folder, "OPEN"), sign())
   expect folder.has(sign())
 }
 
@@ -122,7 +123,7 @@ test "a new folder outlasts a power cut once it has a proof" {
   folder = open("proofs")
   io.remove_tree("proofs")
   io.make_folders("proofs", durable: false)
-  folder.publish(draft_of(folder, "OPEN"), sign())
+  _ = folder.publish(draft_of(folder, "OPEN"), sign())
 
   Disk.restart(each(0..10))
   expect io.read_text("proofs/sign.svg") == "OPEN"
@@ -153,8 +154,8 @@ test "a running server refuses another user's subfolder just when a start would"
 
 test "on a disk that ignores case, a proof can't be replaced by another spelling" {
   Fs.ignores_case = true
-  folder = open("proofs")
-  folder.publish(draft_of(folder, "OPEN"), sign())
+  folder = open("proofs", keeps_revisions: each(false, true))
+  _ = folder.publish(draft_of(folder, "OPEN"), sign())
   capitals = ProofName.read("SIGN.SVG") else panic("it's a plain name")
   expect folder.publish(draft_of(folder, "CLOSED"), capitals) fails io.Error { reason: :exists, .. }
   expect io.read_text("proofs/sign.svg") == "OPEN"
@@ -166,7 +167,7 @@ test "a power cut at any step leaves a proof whole or missing, and the next star
   folder = open("proofs")
   Disk.power_loss_after = each(0..10)
   was_published = {
-    folder.publish(draft_of(folder, "OPEN"), sign())
+    _ = folder.publish(draft_of(folder, "OPEN"), sign())
     true
   } catch _ {
     false
@@ -178,4 +179,19 @@ test "a power cut at any step leaves a proof whole or missing, and the next star
   if was_published or io.exists("proofs/sign.svg") {
     expect io.read_text("proofs/sign.svg") == "OPEN"
   }
+}
+
+test "if another program takes the chosen name first, the upload is decided afresh" {
+  folder = open("proofs", keeps_revisions: true)
+  Fs.files["proofs/sign.svg"] = "OPEN"
+  Fs.files["proofs/sign-rev2.svg"] = "SHUT"
+  Fs.files["proofs/sign-rev5.svg"] = "AJAR"
+
+  // The files arrive just after the first listing and the second.
+  Fs.list.answer_next(:ok([]))
+  Fs.list.answer_next(:ok(["sign.svg"]))
+  expect Text(folder.publish(draft_of(folder, "CLOSED"), sign())) == "sign-rev6.svg"
+  expect io.read_text("proofs/sign-rev6.svg") == "CLOSED" and not has_drafts()
+  expect io.read_text("proofs/sign.svg") == "OPEN"
+  expect io.read_text("proofs/sign-rev2.svg") == "SHUT"
 }

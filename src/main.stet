@@ -1,4 +1,4 @@
-// proof-drop --listen HOST:PORT --folder FOLDER
+// proof-drop --listen HOST:PORT --folder FOLDER [--revisions]
 //
 // A TFTP server that receives a sign shop's proof drawings.
 
@@ -79,18 +79,19 @@ claim before io.Folder.make_folders(opened, path, _, _) {
 }
 
 // Old drafts are removed from no other folder.
-claim before folder.open(root) { is_given_path(root) }
+claim before folder.open(root, _) { is_given_path(root) }
 
 // Receives proof drawings over TFTP.
 data Options is cli.Cli {
   listen: net.Address,  // where stations send their requests
   folder: cli.File,     // where proofs appear
+  revisions: Bool,      // keep a corrected proof as a numbered revision
 }
 
 // The exit code is 0 after SIGTERM, 2 for a bad option, and 1 for any other failure.
 fn main() -> u8 {
-  Options { listen: address, folder: root } = cli.read<Options>("proof-drop")
-  proofs = folder.open(root.path()) catch io.Error { reason: :busy, .. } {
+  Options { listen: address, folder: root, revisions } = cli.read<Options>("proof-drop")
+  proofs = folder.open(root.path(), revisions) catch io.Error { reason: :busy, .. } {
     return io.report(1, "proof-drop: another server is using {root}")
   }
 

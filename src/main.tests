@@ -945,3 +945,81 @@ test "whatever fails, a proof is whole or missing, and one that was acknowledged
     expect upload("cy", "new.svg", "OPEN")
   })
 }
+
+const revision_options = ["--listen", "127.0.0.1:8090", "--folder", "proofs", "--revisions"]
+
+fn with_revisions(scene: fn()) { scenarios.run(main, settings: revision_options, scene) }
+
+// Whether the folder has just these files, with these contents, and no draft.
+fn folder_holds(files: [(Text, Text)]) -> Bool {
+  io.list_names("proofs").size == files.size + 1
+    and files.all(((name, contents)) => read_file("proofs/{name}") == contents)
+    and draft_count() == 0
+}
+
+// Uploads a drawing of one block, and returns the reply to that block.
+fn send_drawing(station: Str, name: Str, contents: Str) -> List<u8> {
+  _ = begin(station, name)
+  send(station, block(1, contents))
+}
+
+test "with revisions, a correction lands beside the first drawing, under the next number" {
+  names: List<(Text, Text)> = [
+    ("sign", "sign-rev2"),
+    ("sign.tar.gz", "sign.tar-rev2.gz"),
+    ("sign-rev02.svg", "sign-rev02-rev2.svg"),
+    ("sign-rev1.svg", "sign-rev1-rev2.svg"),
+    ("sign-rev1000.svg", "sign-rev1000-rev2.svg"),
+    ("sign-rev9.svg", "sign-rev10.svg"),
+    ("sign-rev9-rev4.svg", "sign-rev9-rev5.svg"),
+  ]
+  with_revisions(() => {
+    var files = List<(Text, Text)>()
+    for (first, second) in names {
+      expect upload("ann", first, "A") and upload("ann", first, "B")
+      files.extend([(first, "A"), (second, "B")])
+      expect folder_holds(files)
+    }
+  })
+}
+
+test "a link, a subfolder or a pipe counts as a revision, and is left as it was" {
+  with_revisions(() => {
+    io.save("outside", "X")
+    file_details.make_symlink("../outside", "proofs/a.svg")
+    io.make_folders("proofs/b.svg")
+    file_details.make_pipe("proofs/c.svg", 0o644)
+    for stem in ["a", "b", "c"] {
+      older = io.stat_no_follow("proofs/{stem}.svg")
+      expect upload("ann", "{stem}.svg", "X") and read_file("proofs/{stem}-rev2.svg") == "X"
+      expect io.stat_no_follow("proofs/{stem}-rev2.svg")?.kind == :file
+      expect io.stat_no_follow("proofs/{stem}.svg") == older
+    }
+
+    expect io.list_names("proofs").size == 7 and read_file("outside") == "X" and draft_count() == 0
+  })
+}
+
+test "a late copy of a request stores nothing, and its port goes by the name that was asked for" {
+  with_revisions(() => {
+    expect upload("ann", "a.svg", "A")
+    expect ask("ann", write_request("a.svg")) == ack(0)
+    expect upload("bo", "a.svg", "B")
+    expect error_code(ask("ann", write_request("a-rev2.svg"))) == 0
+    expect folder_holds([("a.svg", "A"), ("a-rev2.svg", "B")])
+  })
+}
+
+test "an abandoned upload uses up no number, and nor does a restart change the next one" {
+  with_revisions(() => {
+    expect upload("ann", "a.svg", "A")
+    _ = begin("bo", "a.svg")
+    expect send("bo", block(1, full("b"))) == ack(1)
+    expect upload("ann", "a.svg", "B")
+    wait(31s)
+
+    start([])
+    expect upload("ann", "a.svg", "C")
+    expect folder_holds([("a.svg", "A"), ("a-rev2.svg", "B"), ("a-rev3.svg", "C")])
+  })
+}

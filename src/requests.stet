@@ -1,6 +1,7 @@
 // Answers the datagrams that arrive at the server's own port.
 import io
 import net
+import semaphore
 import tasks
 import ./admission { Source }
 import ./capacity
@@ -16,23 +17,27 @@ pub fn serve(socket: net.SocketId, host: Host, proofs: ProofFolder) {
   // That would create a folder that's missing.
   claim never uses folder.open
 
-  tasks.workers<Datagram>(
-    max_tasks: capacity.of_this_process(),
-    limits: tasks.request_limits,
-    () => link.receive(socket),
-    datagram => answer(Link { socket, peer: datagram.sender }, datagram.bytes, host, proofs),
-  )
+  with folder.Turn = semaphore.Semaphore.new(1) {
+    tasks.workers<Datagram>(
+      max_tasks: capacity.of_this_process(),
+      limits: tasks.request_limits,
+      () => link.receive(socket),
+      datagram => answer(Link { socket, peer: datagram.sender }, datagram.bytes, host, proofs),
+    )
+  }
 }
 
 fn answer(caller: Link, bytes: [u8], host: Host, proofs: ProofFolder) {
-  // A proof gets the name that its station asked for.
-  claim before io.Folder.rename_new(_, _, to, _, _) { asks_to_write(bytes, to.bytes) }
+  // Unless revisions are kept, a proof gets the name that its station asked for.
+  claim before io.Folder.rename_new(_, _, to, _, _) {
+    proofs.keeps_revisions or asks_to_write(bytes, to.bytes)
+  }
 
   // Repeats are answered after each proof that was stored, and never after a failure.
   claim after transfer.store_proof returned _ { transfer.linger called }
   claim before transfer.linger(station, progress) {
     any transfer.store_proof(from, _, _, _) returned stored {
-      from == station and stored == progress
+      from == station and stored.0 == progress
     }
   }
 

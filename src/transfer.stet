@@ -27,7 +27,7 @@ StationGaveUp is Shown {
 
 // Receives a proof. If that fails, it tells the station why and returns none.
 pub fn run(station: Link, slot: Slot, proofs: ProofFolder, name: ProofName) -> Progress? {
-  progress = store_proof(station, slot, proofs, name) catch e {
+  (progress, given) = store_proof(station, slot, proofs, name) catch e {
     Log.line("dropped {Text(name)} from {station}: {e}")
     match e {
       Refusal(refusal) => refuse(station, slot, refusal)
@@ -39,7 +39,9 @@ pub fn run(station: Link, slot: Slot, proofs: ProofFolder, name: ProofName) -> P
     return none
   }
 
-  Log.line("received {Text(name)} from {station}")
+  var line: LogLine = "received {Text(name)} from {station}"
+  if given != name { line.add(" as {Text(given)}") }
+  Log.line(line)
   progress
 }
 
@@ -48,7 +50,12 @@ pub fn refuse(station: Link, slot: Slot, refusal: Refusal) {
   if slot.release() { station.refuse(refusal) }
 }
 
-fn store_proof(station: Link, slot: Slot, proofs: ProofFolder, name: ProofName) -> Progress {
+fn store_proof(
+  station: Link,
+  slot: Slot,
+  proofs: ProofFolder,
+  name: ProofName,
+) -> (Progress, ProofName) {
   // Each block is asked for once, in order, and none is asked for after a short one.
   claim before next_block(from, _, progress) {
     from == station and progress.blocks == Draft.write.calls.size and not has_final_block()
@@ -92,13 +99,13 @@ fn store_proof(station: Link, slot: Slot, proofs: ProofFolder, name: ProofName) 
 
   claim if succeeds {
     ProofFolder.publish returned _
-      and result.is_complete
-      and result.blocks == Draft.write.calls.size
-      and Link.acknowledge(station, result.blocks) called
+      and result.0.is_complete
+      and result.0.blocks == Draft.write.calls.size
+      and Link.acknowledge(station, result.0.blocks) called
   }
 
   // This only saves the station's time. What keeps a proof from being replaced is `publish`.
-  if proofs.has(name) { fail Refusal.name_taken }
+  if not proofs.keeps_revisions and proofs.has(name) { fail Refusal.name_taken }
 
   var draft = proofs.new_draft()
   var progress = Progress {}
@@ -110,12 +117,12 @@ fn store_proof(station: Link, slot: Slot, proofs: ProofFolder, name: ProofName) 
     progress.advance(body.size)
   }
 
-  proofs.publish(draft, name)
+  given = proofs.publish(draft, name)
 
   // The station may ask for its next upload as soon as it hears this.
   _ = slot.release()
   station.acknowledge(progress.blocks)
-  progress
+  (progress, given)
 }
 
 spec fn has_final_block() -> Bool {
