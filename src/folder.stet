@@ -16,6 +16,7 @@ import uuid { Uuid }
 import ./folder_lock
 import ./packet { Refusal }
 import ./proof_name { ProofName }
+import ./resend
 import ./revision
 
 // The drafts are inside the folder because a rename can't cross disks.
@@ -34,6 +35,9 @@ pub unique type Draft {
   file: io.File,
   checksum: u32 = 0,  // of the blocks that have been written, in that order
 } cleanup discard(root, id)
+
+// Where a station's drawing is. A resend adds nothing, since the latest revision has it already.
+pub type Arrival = stored(ProofName) | resend(latest: Text)
 
 pub data FolderMissing {}
 
@@ -136,10 +140,10 @@ pub fn Draft.write(edit self, at: Size, bytes: [u8]) fails io.Error {
   @checksum = crc.crc32(@checksum, bytes)
 }
 
-// Gives the draft its name, durably, and returns that name. Fails with :changed if another program
-// has changed or replaced the draft. Unless revisions are kept, it fails with :exists if anything
-// has the name by now.
-pub fn ProofFolder.publish(self, take draft: Draft, name: ProofName) -> ProofName
+// Gives the draft its name, or finds that it's a resend. Either way the proof is durable. Fails
+// with :changed if another program has changed or replaced the draft. Unless revisions are kept, it
+// fails with :exists if anything has the name by now.
+pub fn ProofFolder.publish(self, take draft: Draft, name: ProofName) -> Arrival
     fails io.Error | Refusal {
   claim before io.Folder.rename_new(_, _, to, _, _) { @keeps_revisions or to == Text(name) }
 
@@ -150,7 +154,7 @@ pub fn ProofFolder.publish(self, take draft: Draft, name: ProofName) -> ProofNam
   }
 
   // So is its new name, before anybody is told that it arrived.
-  claim if succeeds { io.Folder.rename_new returned _ }
+  claim if succeeds and result is :stored(_) { io.Folder.rename_new returned _ }
   claim if succeeds {
     after io.Folder.rename_new(renamed_in, _, _, _, _) returned _ {
       any io.Folder.sync(synced, below) returned _ {
@@ -160,7 +164,7 @@ pub fn ProofFolder.publish(self, take draft: Draft, name: ProofName) -> ProofNam
   }
 
   draft.file.sync()
-  (folder, given) = if @keeps_revisions {
+  (folder, arrival) = if @keeps_revisions {
     // The draft is handed over, since removing it takes spare files too.
     var waiting = some(draft)
     semaphore.with_permit(Turn, () => {
@@ -169,23 +173,34 @@ pub fn ProofFolder.publish(self, take draft: Draft, name: ProofName) -> ProofNam
       fail Refusal.stopping
     }
   } else {
-    opened = @rename(draft, name)
+    draft.check_contents()
+    opened = @open_around(draft)
+    draft.rename(opened, name)
     draft.cancel_cleanup()
-    (opened, name)
+    (opened, Arrival.stored(name))
   }
 
   // The proof can be seen by now, so a shutdown waits for this.
   tasks.uncanceled(forever, () => folder.sync())
-  given
+  arrival
 }
 
-// Makes the draft its proof's latest revision. Returns the folder that's still to be synced.
-fn ProofFolder.add_revision(self, take draft: Draft, asked: ProofName) -> (io.Folder, ProofName) {
+// Sees to it that the proof's latest revision holds the draft's drawing. Returns the folder too,
+// which is still to be synced.
+fn ProofFolder.add_revision(self, take draft: Draft, asked: ProofName) -> (io.Folder, Arrival) {
   var last_tried: ProofName? = none
   loop {
-    latest = revision.to_follow(Text(asked), io.list_names(@root))
+    listed = @open_around(draft)
+    latest = revision.to_follow(Text(asked), listed.list_names())
+    is_resend = latest is some(found) and resend.is_kept_as(listed, found.name(), draft.file)
+
+    // The draft or the folder may have been changed during those waits.
+    draft.check_contents()
+    folder = @open_around(draft)
+    if is_resend and latest is some(found) { return (folder, :resend(found.name())) }
+
     name = if latest is some(found) { found.next_name() } else { asked }
-    folder = @rename(draft, name) catch error {
+    draft.rename(folder, name) catch error {
       // Another program got there first, and the next listing will show that. But a disk that
       // ignores case can go on refusing a name that it doesn't list.
       if error.reason != :exists or name == last_tried { fail error }
@@ -194,18 +209,14 @@ fn ProofFolder.add_revision(self, take draft: Draft, asked: ProofName) -> (io.Fo
     }
 
     draft.cancel_cleanup()
-    return (folder, name)
+    return (folder, :stored(name))
   }
 }
 
 // A durable rename would keep several files open while it waits, and a full server has none to
-// spare. So this returns the folder, to be synced once the draft is closed.
-fn ProofFolder.rename(self, draft: Draft, name: ProofName) -> io.Folder fails io.Error {
-  draft.check_contents()
-  folder = io.Folder.open_to_edit(@root)
-  draft.check_is_in(folder)
-  folder.rename_new(draft_path(draft.id), Text(name), durable: false)
-  folder
+// spare. So the folder is synced afterward, once the draft is closed.
+fn Draft.rename(self, folder: io.Folder, name: ProofName) fails io.Error {
+  folder.rename_new(draft_path(@id), Text(name), durable: false)
 }
 
 // Reads the draft back, since a backup may have been restored over it during the upload.
@@ -215,10 +226,13 @@ fn Draft.check_contents(self) fails io.Error {
   if found != @checksum { fail @file.error(:changed) }
 }
 
-// A rename goes by the path, which leads to another file if the folder has been replaced by a copy.
-fn Draft.check_is_in(self, folder: io.Folder) fails io.Error {
-  found = folder.stat(draft_path(@id)) else fail @file.error(:missing)
-  if not found.is_same_file(@file.stat()) { fail @file.error(:changed) }
+// Opens the folder, which has to have this draft in it. A rename goes by the path, which leads to
+// another file if the folder has been replaced by a copy.
+fn ProofFolder.open_around(self, draft: Draft) -> io.Folder fails io.Error {
+  folder = io.Folder.open_to_edit(@root)
+  found = folder.stat(draft_path(draft.id)) else fail draft.file.error(:missing)
+  if not found.is_same_file(draft.file.stat()) { fail draft.file.error(:changed) }
+  folder
 }
 
 // If this fails, or a power cut undoes it, the next start removes the draft.

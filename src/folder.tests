@@ -190,8 +190,67 @@ test "if another program takes the chosen name first, the upload is decided afre
   // The files arrive just after the first listing and the second.
   Fs.list.answer_next(:ok([]))
   Fs.list.answer_next(:ok(["sign.svg"]))
-  expect Text(folder.publish(draft_of(folder, "CLOSED"), sign())) == "sign-rev6.svg"
+  expect folder.publish(draft_of(folder, "CLOSED"), sign()) is :stored(name)
+    and Text(name) == "sign-rev6.svg"
   expect io.read_text("proofs/sign-rev6.svg") == "CLOSED" and not has_drafts()
   expect io.read_text("proofs/sign.svg") == "OPEN"
   expect io.read_text("proofs/sign-rev2.svg") == "SHUT"
+}
+
+test "an upload that's decided afresh can turn out to be a resend" {
+  folder = open("proofs", keeps_revisions: true)
+  Fs.files["proofs/sign.svg"] = "OPEN"
+  Fs.list.answer_next(:ok([]))
+  expect folder.publish(draft_of(folder, "OPEN"), sign()) == :resend("sign.svg")
+  expect Fs.files.keys() == ["proofs/sign.svg"]
+}
+
+// As `cp` does, this syncs neither the file nor its name.
+fn copy_in(name: Str, contents: Str) {
+  io.Folder.open_to_edit("proofs").save(name, contents, durable: false)
+}
+
+test "a resend of a file that was just copied in outlasts a power cut" {
+  folder = open("proofs", keeps_revisions: true)
+  copy_in("sign-rev3.svg", "OPEN")
+  expect folder.publish(draft_of(folder, "OPEN"), sign()) == :resend("sign-rev3.svg")
+  expect not has_drafts()
+
+  Disk.restart(each(0..10))
+  expect io.read_text("proofs/sign-rev3.svg") == "OPEN"
+}
+
+test "a file that couldn't be synced isn't relied on, even at the next try" {
+  folder = open("proofs", keeps_revisions: true)
+  copy_in("sign.svg", "OPEN")
+  draft = draft_of(folder, "OPEN")
+
+  // The draft's sync is skipped, so it's the file's that fails.
+  Disk.sync_yielding.answer_next(:done)
+  Disk.failing_syncs = 1
+  expect folder.publish(draft, sign()) is :stored(_)
+  expect folder.publish(draft_of(folder, "OPEN"), sign()) == :resend("sign-rev2.svg")
+
+  Disk.restart(each(0..10))
+  expect io.read_text("proofs/sign-rev2.svg") == "OPEN"
+}
+
+test "a file that can't be read counts as different" {
+  folder = open("proofs", keeps_revisions: true)
+  copy_in("sign.svg", "OPEN")
+  match each(0..2) {
+    0 => file_details.chmod("proofs/sign.svg", 0o200)
+    else => Disk.read_at_yielding.answer_next(:failed(:other))
+  }
+
+  expect folder.publish(draft_of(folder, "OPEN"), sign()) is :stored(_)
+  expect io.read_text("proofs/sign-rev2.svg") == "OPEN"
+}
+
+test "a draft that was changed to match the latest revision isn't taken for a resend" {
+  folder = open("proofs", keeps_revisions: true)
+  copy_in("sign.svg", "OPEN")
+  draft = draft_of(folder, "SHUT")
+  io.open_to_write("proofs/.incoming/{draft.id}").write_at(0, "OPEN")
+  expect folder.publish(draft, sign()) fails io.Error { reason: :changed, .. }
 }

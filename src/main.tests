@@ -1023,3 +1023,65 @@ test "an abandoned upload uses up no number, and nor does a restart change the n
     expect folder_holds([("a.svg", "A"), ("a-rev2.svg", "B"), ("a-rev3.svg", "C")])
   })
 }
+
+test "only a drawing that differs from the latest revision makes a new one" {
+  with_revisions(() => {
+    since = checkpoint()
+    ann = QuickStation("127.0.0.1", 5000)
+    for contents in ["BAKREY", "BAKERY", "BAKERY", "BAKREY", ""] {
+      expect ann.deliver(ann.begin("bakery.svg"), 1, contents)
+    }
+
+    expect folder_holds([
+      ("bakery.svg", "BAKREY"),
+      ("bakery-rev2.svg", "BAKERY"),
+      ("bakery-rev3.svg", "BAKREY"),
+      ("bakery-rev4.svg", ""),
+    ])
+    expect since.log_lines() == [
+      "received bakery.svg from 127.0.0.1:5000",
+      "received bakery.svg from 127.0.0.1:5000 as bakery-rev2.svg",
+      "received bakery.svg from 127.0.0.1:5000, same as bakery-rev2.svg",
+      "received bakery.svg from 127.0.0.1:5000 as bakery-rev3.svg",
+      "received bakery.svg from 127.0.0.1:5000 as bakery-rev4.svg",
+    ]
+
+    // Without the option, a mark means nothing.
+    start(server_options.map(option => Text(option)))
+    expect error_code(ask("bo", write_request("bakery.svg"))) == 6
+    expect upload("bo", "bakery-rev9.svg", "") and read_file("proofs/bakery-rev9.svg") == ""
+  })
+}
+
+test "revisions that somebody copies in or removes count, and a resend leaves the file as it was" {
+  with_revisions(() => {
+    io.save("proofs/van-rev3.pdf", "plumless")
+    copied = io.stat("proofs/van-rev3.pdf")
+    wait(5s)
+    expect upload("ann", "van.pdf", "plumless") and folder_holds([("van-rev3.pdf", "plumless")])
+    expect io.stat("proofs/van-rev3.pdf") == copied
+
+    // This has the same size and CRC-32.
+    expect upload("ann", "van-rev2.pdf", "buckeroo") and upload("ann", "van-rev7.pdf", "buckeroo")
+    older: List<(Text, Text)> = [("van-rev3.pdf", "plumless"), ("van-rev4.pdf", "buckeroo")]
+    expect folder_holds([("van-rev7.pdf", "buckeroo")] + older)
+
+    remove_file("proofs/van-rev7.pdf")
+    expect upload("ann", "van.pdf", "C") and folder_holds([("van-rev5.pdf", "C")] + older)
+  })
+}
+
+test "a proof that has run out of numbers, or of room in its name, can only be resent" {
+  with_revisions(() => {
+    io.save("proofs/z-rev999.svg", "A")
+    expect upload("ann", "z.svg", "A")
+    expect error_code(send_drawing("ann", "z.svg", "B")) == 6
+
+    stem = "x".repeat(246)
+    var files: List<(Text, Text)> = [("z-rev999.svg", "A"), ("{stem}.svg", "1")]
+    for number in 2..=9 { files.push(("{stem}-rev{number}.svg", "{number}")) }
+    for number in 1..=9 { expect upload("ann", "{stem}.svg", "{number}") }
+    expect error_code(send_drawing("ann", "{stem}.svg", "10")) == 2
+    expect upload("ann", "{stem}.svg", "9") and folder_holds(files)
+  })
+}

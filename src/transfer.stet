@@ -2,7 +2,7 @@
 import io
 import tasks
 import ./admission { Slot, SlotEnded }
-import ./folder { Draft, FolderMissing, ProofFolder }
+import ./folder { Arrival, Draft, FolderMissing, ProofFolder }
 import ./link { Datagram, Link }
 import ./packet { Refusal }
 import ./progress { Progress }
@@ -27,7 +27,7 @@ StationGaveUp is Shown {
 
 // Receives a proof. If that fails, it tells the station why and returns none.
 pub fn run(station: Link, slot: Slot, proofs: ProofFolder, name: ProofName) -> Progress? {
-  (progress, given) = store_proof(station, slot, proofs, name) catch e {
+  (progress, arrival) = store_proof(station, slot, proofs, name) catch e {
     Log.line("dropped {Text(name)} from {station}: {e}")
     match e {
       Refusal(refusal) => refuse(station, slot, refusal)
@@ -40,7 +40,11 @@ pub fn run(station: Link, slot: Slot, proofs: ProofFolder, name: ProofName) -> P
   }
 
   var line: LogLine = "received {Text(name)} from {station}"
-  if given != name { line.add(" as {Text(given)}") }
+  match arrival {
+    :stored(given) => if given != name { line.add(" as {Text(given)}") }
+    :resend(latest) => line.add(", same as {latest}")
+  }
+
   Log.line(line)
   progress
 }
@@ -55,7 +59,7 @@ fn store_proof(
   slot: Slot,
   proofs: ProofFolder,
   name: ProofName,
-) -> (Progress, ProofName) {
+) -> (Progress, Arrival) {
   // Each block is asked for once, in order, and none is asked for after a short one.
   claim before next_block(from, _, progress) {
     from == station and progress.blocks == Draft.write.calls.size and not has_final_block()
@@ -117,12 +121,12 @@ fn store_proof(
     progress.advance(body.size)
   }
 
-  given = proofs.publish(draft, name)
+  arrival = proofs.publish(draft, name)
 
   // The station may ask for its next upload as soon as it hears this.
   _ = slot.release()
   station.acknowledge(progress.blocks)
-  (progress, given)
+  (progress, arrival)
 }
 
 spec fn has_final_block() -> Bool {
