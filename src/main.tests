@@ -1085,3 +1085,172 @@ test "a proof that has run out of numbers, or of room in its name, can only be r
     expect upload("ann", "{stem}.svg", "9") and folder_holds(files)
   })
 }
+
+fn door(number: Int) -> Text {
+  if number == 1 { "door.svg" } else { "door-rev{number}.svg" }
+}
+
+// Each station asks for its name, and then they all send their final blocks at once. They take
+// turns, so the last has longer to wait than `send` allows.
+fn finish_together(group: Str, uploads: [(Text, Text)]) -> Bool {
+  for i, (name, _) in uploads { _ = begin("{group}-{i}", name) }
+  replies = tasks.map_index(uploads.size, i => {
+    scenarios.write_bytes("{group}-{i}", block(1, uploads[i].1), 1s).bytes()
+  })
+
+  replies.all(reply => reply == ack(1))
+}
+
+test "stations that finish together get a revision each, or one between them for one drawing" {
+  with_revisions(() => {
+    drawings = List.filled_by(20, i => "drawing {i.zero_pad(2)}")
+    expect finish_together("first", drawings.map(contents => (door(1), contents)))
+    stored = List.filled_by(20, i => (door(i + 1), read_file("proofs/{door(i + 1)}") else ""))
+    expect stored.map(((_, contents)) => contents).sorted() == drawings and folder_holds(stored)
+
+    expect finish_together("second", List.filled(20, (door(1), Text("new"))))
+    for i in 0..20 {
+      expect send("first-{i}", block(1, drawings[i])) == ack(1)
+      expect send("second-{i}", block(1, "new")) == ack(1)
+    }
+
+    expect folder_holds([(door(21), "new")] + stored)
+  })
+}
+
+// The ticket's rules, for one proof. Returns false if it has no number left.
+fn store_in_model(edit revisions: Map<Int, Text>, asked: Int, contents: Str) -> Bool {
+  latest = revisions.keys().max() else 0
+  if asked > latest {
+    revisions[asked] = contents
+  } else if revisions.get(latest) != contents {
+    if latest == 999 { return false }
+    revisions[latest + 1] = contents
+  }
+
+  true
+}
+
+fn folder_matches(revisions: Map<Int, Text>) -> Bool {
+  folder_holds(revisions.map((number, contents) => (door(number), contents)))
+}
+
+test "uploads that finish together end as they would one after another, however tasks take turns" {
+  uploads: List<(Int, Text)> = [(1, "B"), (1, "B"), (each(2, 7), "C")]
+  with_revisions(() => {
+    expect upload("ann", door(1), "A")
+    expect simulate(only: [], () => {
+      finish_together("station", uploads.map(((asked, contents)) => (door(asked), contents)))
+    })
+
+    // The first two are alike, so these are all the orders.
+    expect [[0, 1, 2], [0, 2, 1], [2, 0, 1]].any(order => {
+      var revisions = Map.of_pairs([(1, Text("A"))])
+      for i in order {
+        _ = store_in_model(edit revisions, uploads[i].0, uploads[i].1)
+      }
+
+      folder_matches(revisions)
+    })
+  })
+}
+
+table Number   | value: Int {
+  first        | 1
+  second       | 2
+  ninth        | 9
+  tenth        | 10
+  next_to_last | 998
+}
+
+type Drawing = a | b
+type Event = sent(Number, Drawing) | copied_in(Number, Drawing) | latest_removed | power_cut
+
+test "any mix of uploads, copies and removals goes as the ticket says" (events: [Event; 10]) {
+  with_revisions(() => {
+    var revisions = Map<Int, Text>()
+    for event in events {
+      match event {
+        :sent(number, contents) => {
+          reply = send_drawing("ann", door(number.value), contents.name)
+          is_kept = store_in_model(edit revisions, number.value, contents.name)
+          expect if is_kept { reply == ack(1) } else { error_code(reply) == 6 }
+        }
+        :copied_in(number, contents) => {
+          io.save("proofs/{door(number.value)}", contents.name)
+          revisions[number.value] = contents.name
+        }
+        :latest_removed => if revisions.keys().max() is some(latest) {
+          io.remove("proofs/{door(latest)}")
+          _ = revisions.swap_remove(latest)
+        }
+        :power_cut => {
+          power_loss()
+          start([])
+        }
+      }
+
+      expect folder_matches(revisions)
+    }
+  })
+}
+
+test "whatever fails, each revision is a whole drawing, and an acknowledged drawing is kept" {
+  with_revisions(() => {
+    expect upload("bo", door(1), "OPEN")
+    drawings = [drawing(0), drawing(0), drawing(1)]
+    arrived = simulate(() => tasks.map_index(3, i => upload("station-{i}", door(1), drawings[i])))
+
+    for _ in 0..2 {
+      // The server may still be storing the drawing of a station that has stopped waiting.
+      count = io.list_names("proofs").size - 1
+      later = List.filled_by(count - 1, i => read_file("proofs/{door(i + 2)}") else "missing")
+      expect read_file("proofs/door.svg") == "OPEN" and later.all(found => drawings.has(found))
+      expect later.size <= 3
+      for i in 0..3 { expect later.has(drawings[i]) or not arrived[i] }
+
+      power_loss()
+      start([])
+      expect draft_count() == 0
+    }
+
+    expect upload("cy", door(1), "SHUT")
+  })
+}
+
+test "stations that wait for their turn at a shutdown are told truly whether their proofs arrived" {
+  delay = each(0ms, 150ms, 250ms, 350ms, 450ms)
+  with_revisions(() => {
+    expect upload("bo", door(1), "OPEN")
+    for i in 0..3 { _ = begin("{i}", door(1)) }
+    set_disk_fault(:slow(100ms), optional: true)
+    (replies, _) = tasks.all(
+      () => tasks.map_index(3, i => scenarios.write_bytes("{i}", block(1, "{i}"), 2s).bytes()),
+      () => {
+        wait(delay)
+        send_sigterm()
+      },
+    )
+
+    stored = [1, 2, 3, 4].filter_map(number => read_file("proofs/{door(number)}"))
+    for i, reply in replies {
+      is_kept = stored.has("{i}")
+      expect if reply == ack(1) { is_kept } else { error_code(reply) == 0 and not is_kept }
+    }
+
+    expect draft_count() == 0
+  })
+}
+
+test "a resend or a correction is refused if the folder was replaced by a copy during its upload" {
+  contents = each("OPEN", "SHUT")
+  with_revisions(() => {
+    expect upload("bo", door(1), "OPEN")
+    _ = begin("ann", door(1))
+    copy_drafts("proofs", "backup")
+    io.save("backup/door.svg", "OPEN")
+    swap_names("proofs", "backup")
+
+    expect error_code(send("ann", block(1, contents))) == 0 and folder_holds([(door(1), "OPEN")])
+  })
+}
