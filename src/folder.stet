@@ -50,7 +50,9 @@ pub FolderMissing is Shown {
 pub fn open(root: Path, keeps_revisions: Bool = false) -> ProofFolder fails io.Error {
   // Another server's drafts are left alone.
   claim before discard(from, _) { from == root and has_locked(root) }
-  claim if succeeds { has_locked(root) }
+  claim if succeeds {
+    has_locked(root) and result.keeps_revisions == keeps_revisions
+  }
 
   io.make_folders(root)
   folder = io.Folder.open_to_edit(root)
@@ -97,13 +99,23 @@ pub spec fn is_draft_path(path: Str) -> Bool {
   path.starts_with(".incoming/") and uuid.is_uuid_text(path.bytes[10..])
 }
 
-fn draft_path(id: Uuid) -> Text { "{drafts}/{id}" }
+fn draft_path(id: Uuid) -> Text {
+  claim is_draft_path(result)
+
+  "{drafts}/{id}"
+}
 
 pub fn ProofFolder.has(self, name: ProofName) -> Bool fails io.Error {
   io.exists("{@root}/{Text(name)}")
 }
 
 pub fn ProofFolder.new_draft(self) -> Draft fails io.Error | FolderMissing {
+  claim before io.Folder.create_new(opened, path, _, _, _) {
+    is_draft_path(path) and any io.Folder.open_to_edit(from) returned found {
+      from == @root and found.name == opened.name
+    }
+  }
+
   // Dropping the draft removes the file that was created for it, and no other.
   claim if succeeds {
     result.root == @root and any io.Folder.create_new(_, path, _, _, _) returned file {
@@ -146,6 +158,7 @@ pub fn Draft.write(edit self, at: Size, bytes: [u8]) fails io.Error {
 pub fn ProofFolder.publish(self, take draft: Draft, name: ProofName) -> Arrival
     fails io.Error | Refusal {
   claim before io.Folder.rename_new(_, _, to, _, _) { @keeps_revisions or to == Text(name) }
+  claim before ProofFolder.add_revision(_, _, asked) { @keeps_revisions and asked == name }
 
   // A draft is on the disk before it can be seen.
   claim before io.Folder.rename_new(_, from, _, _, _) {
@@ -160,6 +173,14 @@ pub fn ProofFolder.publish(self, take draft: Draft, name: ProofName) -> Arrival
       any io.Folder.sync(synced, below) returned _ {
         synced.name == renamed_in.name and below == ""
       }
+    }
+  }
+
+  // The same goes for the name of a file that a resend relies on.
+  claim if succeeds and result is :resend(_) { resend.is_kept_as returned true }
+  claim if succeeds {
+    after resend.is_kept_as(found_in, _, _) returned true {
+      any io.Folder.sync(synced, below) returned _ { synced.name == found_in.name and below == "" }
     }
   }
 
@@ -188,6 +209,26 @@ pub fn ProofFolder.publish(self, take draft: Draft, name: ProofName) -> Arrival
 // Sees to it that the proof's latest revision holds the draft's drawing. Returns the folder too,
 // which is still to be synced.
 fn ProofFolder.add_revision(self, take draft: Draft, asked: ProofName) -> (io.Folder, Arrival) {
+  // A drawing is never stored as another proof, or behind an older drawing.
+  claim before io.Folder.rename_new(_, _, to, _, _) {
+    last io.Folder.list_names returned names and revision.is_latest(to, Text(asked), names)
+  }
+
+  // Nor is it dropped, unless the latest revision has it.
+  claim if succeeds and result.1 is :resend(name) {
+    last io.Folder.list_names returned names
+      and revision.is_latest(name, Text(asked), names)
+      and any resend.is_kept_as(_, compared, file) returned true {
+        compared == name and file.name == draft.file.name
+      }
+  }
+
+  claim if succeeds {
+    every resend.is_kept_as(found_in, _, _) returned is_kept {
+      not is_kept or found_in.name == result.0.name
+    }
+  }
+
   var last_tried: ProofName? = none
   loop {
     listed = @open_around(draft)
@@ -197,7 +238,7 @@ fn ProofFolder.add_revision(self, take draft: Draft, asked: ProofName) -> (io.Fo
     // The draft or the folder may have been changed during those waits.
     draft.check_contents()
     folder = @open_around(draft)
-    if is_resend and latest is some(found) { return (folder, :resend(found.name())) }
+    if is_resend and latest is some(found) { return (listed, :resend(found.name())) }
 
     name = if latest is some(found) { found.next_name() } else { asked }
     draft.rename(folder, name) catch error {

@@ -81,6 +81,13 @@ claim before io.Folder.make_folders(opened, path, _, _) {
 // Old drafts are removed from no other folder.
 claim before folder.open(root, _) { is_given_path(root) }
 
+// Revisions are kept just when that was asked for.
+claim before requests.serve(_, _, proofs) {
+  any cli.read<Options>(_, _, _, _, _) returned options {
+    proofs.keeps_revisions == options.revisions
+  }
+}
+
 // Receives proof drawings over TFTP.
 data Options is cli.Cli {
   listen: net.Address,  // where stations send their requests

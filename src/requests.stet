@@ -33,6 +33,8 @@ fn answer(caller: Link, bytes: [u8], host: Host, proofs: ProofFolder) {
     proofs.keeps_revisions or asks_to_write(bytes, to.bytes)
   }
 
+  claim before folder.ProofFolder.publish(_, _, name) { asks_to_write(bytes, Text(name).bytes) }
+
   // Repeats are answered after each proof that was stored, and never after a failure.
   claim after transfer.store_proof returned _ { transfer.linger called }
   claim before transfer.linger(station, progress) {

@@ -7,6 +7,17 @@ const chunk_size = 65_536
 // power cut once the folder is synced. A file that can't be read counts as different. So does one
 // that can't be synced, since a second try could succeed without saving it.
 pub fn is_kept_as(folder: io.Folder, name: Str, draft: io.File) -> Bool fails io.Error {
+  claim if succeeds and result {
+    any io.Folder.open(from, path) returned opened {
+      from.name == folder.name
+        and path == name
+        and (any has_same_bytes(file, other) returned true {
+          file.name == opened.name and other.name == draft.name
+        })
+        and any io.File.sync(file) returned _ { file.name == opened.name }
+    }
+  }
+
   {
     file = folder.open(name)
     file.fail_if_changed(() => {
@@ -24,10 +35,28 @@ pub fn is_kept_as(folder: io.Folder, name: Str, draft: io.File) -> Bool fails io
 }
 
 fn has_same_bytes(file: io.File, draft: io.File) -> Bool fails io.Error {
+  claim never uses files except [files.read]
+  claim every kept: List<u8> {
+    every sent: List<u8> {
+      if succeeds and io.holds(file.name, kept) and io.holds(draft.name, sent) {
+        result == (kept == sent)
+      }
+    }
+  }
+
   if file.size() != draft.size() { return false }
 
   var theirs = List.filled(chunk_size, u8(0)), ours = List.filled(chunk_size, u8(0)), at = 0
   loop {
+    invariant theirs.size == chunk_size and ours.size == chunk_size and at >= 0
+    invariant every kept: List<u8> {
+      every sent: List<u8> {
+        if io.holds(file.name, kept) and io.holds(draft.name, sent) {
+          at <= kept.size and at <= sent.size and kept[..at] == sent[..at]
+        }
+      }
+    }
+
     their_count = file.read_at(at, edit theirs)
     our_count = draft.read_at(at, edit ours)
     if theirs[..their_count] != ours[..our_count] { return false }

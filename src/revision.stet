@@ -62,6 +62,12 @@ spec fn is_above_all(revision: Revision, number: Int, names: [Text]) -> Bool {
   }
 }
 
+// Whether this is a revision of the proof that was asked for, and the names have no later one.
+pub spec fn is_latest(name: Str, asked: Str, names: [Text]) -> Bool {
+  is_same_proof(Revision.read(name), Revision.read(asked))
+    and is_above_all(Revision.read(name), Revision.read(name).number + 1, names)
+}
+
 // Returns the latest revision of this proof among the folder's names. It's none if the upload can
 // have the name that it asked for, since no revision has that number or a higher one.
 pub fn to_follow(asked: Str, names: [Text]) -> Revision? {
