@@ -7,13 +7,24 @@ if ! curl --version 2>/dev/null | grep -qw tftp; then
   exit 0
 fi
 
-"$PROGRAM" --listen "127.0.0.1:$PORT" --folder proofs > output 2> log &
-server=$!
+start_server() {
+  : > output
+  "$PROGRAM" --listen "127.0.0.1:$PORT" --folder proofs "$@" > output 2> log &
+  server=$!
+  for _ in $(seq 100); do
+    if grep -q listening output; then break; fi
+    sleep 0.1
+  done
+}
+
+stop_server() {
+  kill $server
+  wait $server
+  [ -z "$(ls -A proofs/.incoming)" ]
+}
+
 trap 'kill $server 2>/dev/null || true' EXIT
-for _ in $(seq 100); do
-  if grep -q listening output; then break; fi
-  sleep 0.1
-done
+start_server
 
 url="tftp://127.0.0.1:$PORT"
 upload() { curl --silent --max-time 100 --upload-file "$1" "$url/$2"; }
@@ -56,7 +67,15 @@ for station in $(seq 100); do cmp drawing-$station proofs/station-$station.svg; 
 
 exits_with 1 "$PROGRAM" --listen "127.0.0.1:$((PORT + 1))" --folder proofs 2> second
 grep -q "another server" second
+stop_server
 
-kill $server
-wait $server
-[ -z "$(ls -A proofs/.incoming)" ]
+# The correction in README.md, and then a resend.
+start_server --revisions
+for lettering in BAKREY BAKERY BAKERY; do
+  echo $lettering > bakery.svg
+  upload bakery.svg ""
+done
+stop_server
+[ "$(cat proofs/bakery.svg)" = BAKREY ]
+[ "$(cat proofs/bakery-rev2.svg)" = BAKERY ]
+[ ! -e proofs/bakery-rev3.svg ]
