@@ -73,6 +73,10 @@ spec fn has_locked(root: Path) -> Bool {
   }
 }
 
+spec fn was_opened_at(folder: io.Folder, root: Path) -> Bool {
+  any io.Folder.open_to_edit(path) returned opened { path == root and opened.name == folder.name }
+}
+
 fn make_drafts_folder(root: Path) fails io.Error {
   path: Path = "{root}/{drafts}"
   if io.stat_no_follow(path)?.kind == :link { fail io.error(path, :link) }
@@ -111,9 +115,7 @@ pub fn ProofFolder.has(self, name: ProofName) -> Bool fails io.Error {
 
 pub fn ProofFolder.new_draft(self) -> Draft fails io.Error | FolderMissing {
   claim before io.Folder.create_new(opened, path, _, _, _) {
-    is_draft_path(path) and any io.Folder.open_to_edit(from) returned found {
-      from == @root and found.name == opened.name
-    }
+    is_draft_path(path) and was_opened_at(opened, @root)
   }
 
   // Dropping the draft removes the file that was created for it, and no other.
@@ -209,6 +211,9 @@ pub fn ProofFolder.publish(self, take draft: Draft, name: ProofName) -> Arrival
 // Sees to it that the proof's latest revision holds the draft's drawing. Returns the folder too,
 // which is still to be synced.
 fn ProofFolder.add_revision(self, take draft: Draft, asked: ProofName) -> (io.Folder, Arrival) {
+  // The revisions are looked for directly in the shared folder.
+  claim before io.Folder.list_names(opened, below) { was_opened_at(opened, @root) and below == "" }
+
   // A drawing is never stored as another proof, or behind an older drawing.
   claim before io.Folder.rename_new(_, _, to, _, _) {
     last io.Folder.list_names returned names and revision.is_latest(to, Text(asked), names)
