@@ -1,8 +1,7 @@
 # Notes
 
 ## Open questions
-- With `--revisions`, what should happen on a disk that ignores case, if `SIGN.svg` is there and `sign.svg` is sent? Byte for byte they're two proofs, but the disk won't take the second name. For now its final block gets error 6.
-- Is it a resend if the latest revision has the same bytes, but the disk fails to sync it? It might not outlast a power cut, so rule 4 comes first: it counts as different, and the upload becomes the next revision.
+- A port has an unfinished upload of `a:b.svg`, and asks for `a?b.svg` or `a_b.svg`. Is that a repeat, since they're all cleaned to one name? It's likely another drawing, whose blocks could get into the first, so rules 2 and 11 come first: it counts as another name, and ends the upload.
 
 ## Rules that must always hold
 1. Nobody sees half a drawing: a proof appears only after its final block is stored, even if the server crashes.
@@ -20,9 +19,14 @@
 13. A running server never creates the shared folder, or any folder above it.
 14. With `--revisions`, just after a proof is stored or found to be a resend, its latest revision holds exactly that station's drawing, unless another program interferes.
 15. No earlier revision is ever changed, renamed or removed.
+16. No proof is stored under a name that has `<`, `>`, `:`, `"`, `|`, `?` or `*`, begins with a space, or ends with a space or a dot.
+17. A name that needs no cleaning is handled just as it would be if no name were cleaned.
 
 ## Other rules
-- A name is 1 to 255 bytes of UTF-8, with no slash, backslash, leading dot, control character or change of text direction. Any other gets error 2.
+- A name is 1 to 255 bytes of UTF-8, with no slash, backslash, leading dot, control character or change of text direction. Any other gets error 2. That goes for the name as it was sent, and again once it's cleaned, so a name of only spaces gets error 2, and so does a space followed by `.a`.
+- Cleaning turns each of rule 16's seven characters into one `_`, and drops the spaces at the start and any run of spaces and dots at the end. Only byte 32 counts as a space. It's the cleaned name that's looked for in the folder, and stored.
+- Files that are already in the folder keep their names, which are compared as they stand. So an old `a:b.svg` doesn't take the name `a_b.svg`, and is no revision of it.
+- The log gives a name as it was sent. It says `received NAME from ADDRESS`, and adds ` as OTHER` if the proof landed under a different name, or `, same as LATEST` for a resend.
 - Without `--revisions`, a name that anything in the folder already has gets error 6, so a corrected proof needs a new name. If two stations upload one name, the first to finish gets it, and the other gets error 6 at its final block.
 - A full disk or a proof that's too large gets error 3. Any other failure of the disk gets error 0, and may leave the whole proof in the folder if it came at the very end.
 - A block from another address or port gets error 5, as does one sent to the server's own port. Block 0, or one that's ahead of its turn, is ignored.
@@ -32,7 +36,7 @@
 - A repeated request for an unfinished upload starts nothing, and is answered by that next reminder.
 - A port carries one upload at a time. A write request for another name, from the address and port of an unfinished upload, ends that upload: its draft is removed and it sends nothing more. But if its final block has already come, its proof may still be stored and acknowledged.
 - That request starts nothing. It gets one error 0, which says to send the proof again, or error 2 or 4 if its name or mode is bad. The port's next request is served as usual.
-- The names that were asked for are compared, byte for byte. A download request ends no upload, and nor does a write request whose name or mode lacks its closing zero byte.
+- The names are compared as they were sent, byte for byte, before any cleaning. A download request ends no upload, and nor does a write request whose name or mode lacks its closing zero byte.
 - An upload is unfinished until it sends its final acknowledgment or an error, or handles its station's error.
 - A request that's repeated after its upload has finished counts as a new one, so it gets error 6 while the proof is there. With `--revisions` it's accepted, and stores nothing unless its blocks follow.
 - A repeated final block is acknowledged for 90 seconds, unless the server stops first. A station that then starts again gets error 6, and its proof is there. With `--revisions` that's an upload like any other.
@@ -47,13 +51,13 @@
 - If the folder is moved, removed or replaced by a copy while the server runs, the unfinished uploads get error 0 at their final blocks, unless it's back by then, and their drafts go with it. The next request uses whichever folder has the name, and leaves its owner and permissions alone. While another server has that one, requests get error 0.
 
 ### With `--revisions`
-- A name's ending runs from its last dot, and is empty if it has none. A mark is `-rev` and a number from 2 to 999, with no leading zero, just before the ending. A name without one has the number 1. Names that are the same, byte for byte, once that one mark is taken off are revisions of one proof.
+- The name asked for is the cleaned one. A name's ending runs from its last dot, and is empty if it has none. A mark is `-rev` and a number from 2 to 999, with no leading zero, just before the ending. A name without one has the number 1. Names that are the same, byte for byte, once that one mark is taken off are revisions of one proof.
 - The latest revision has the highest number. Anything directly in the folder counts, whoever put it there, even a subfolder or a link. The folder is the only record.
 - No request is refused for a taken name. Once the final block has come, the first of these that fits applies:
   1. If the proof has no revision, or the number asked for is above the latest, it's stored under the name asked for.
-  2. If the latest is a regular file with the same bytes, it's a resend. It's acknowledged, nothing new appears, and the file keeps its modification time. A link isn't followed, and a file that can't be read counts as different.
+  2. If the latest is a regular file with the same bytes, it's a resend. It's acknowledged, nothing new appears, and the file keeps its modification time. A link isn't followed, and a file that can't be read or synced counts as different.
   3. It's stored with the latest's number plus one, so gaps are never filled. If that would pass 999, the final block gets error 6. Otherwise, if the name would pass 255 bytes, it gets error 2. Neither leaves anything behind.
 - Uploads that finish together are decided one after another, and none is refused because of the race. If another program takes the chosen name first, the upload is decided afresh.
 - An abandoned upload uses up no number, and a repeated final block makes no revision.
-- The log says `received NAME from ADDRESS`, and adds ` as OTHER` if the name changed, or `, same as LATEST` for a resend.
+- On a disk that ignores case, a name that differs from a taken one only in case gets error 6 at its final block.
 - With 20,000 files in the folder, a small upload takes under a second.
