@@ -2,6 +2,10 @@
 
 const max_name_size = 255  // File systems allow no more.
 
+// Windows allows the first nowhere in a name, and the second not at its end.
+const reserved = ascii_set(`<>:"|?*`)
+const space_or_dot = ascii_set(" .")
+
 // One name, directly inside the folder.
 pub type ProofName = distinct Text where is_allowed(it)
 
@@ -28,4 +32,20 @@ pub fn ProofName.read(bytes: [u8]) -> ProofName? {
   claim if result is not none { stays_in_folder(bytes) }
 
   ProofName.of(try bytes.utf8())
+}
+
+// The name in a station's request, and the one that its proof goes by in the folder.
+pub type AskedName { pub readonly sent: Text, pub readonly cleaned: ProofName }
+
+// A name has to be allowed as it was sent, and again once it's cleaned, since that can leave it
+// empty or with a leading dot.
+pub fn AskedName.read(bytes: [u8]) -> AskedName? {
+  sent = try bytes.utf8()
+  if not is_allowed(sent) { return none }
+  AskedName { sent, cleaned: try ProofName.read(clean(bytes)) }
+}
+
+fn clean(name: [u8]) -> List<u8> {
+  trimmed = name.trim_start_chars(" ").trim_end_chars(space_or_dot)
+  trimmed.map(byte => if reserved.has(byte) { '_' } else { byte })
 }
