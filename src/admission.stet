@@ -3,7 +3,7 @@ must only panic explicitly
 
 import addr
 import tasks
-import ./proof_name { ProofName }
+import ./proof_name { AskedName }
 
 // So that one faulty station can't take all of the server's sockets.
 const max_uploads_per_address = 128
@@ -29,7 +29,7 @@ pub SlotEnded is Shown {
   fn text(self) -> LogLine { "the station asked for another name" }
 }
 
-data Upload { id: Int, name: ProofName }
+data Upload { id: Int, name: AskedName }
 
 // A port carries one upload at a time.
 type Uploads { by_source: Map<Source, Upload> = Map(), next_id: Int = 0 }
@@ -43,6 +43,7 @@ type Uploads { by_source: Map<Source, Upload> = Map(), next_id: Int = 0 }
   }
 
 // Ends this port's unfinished upload unless it has this name, and returns whether one was ended.
+// Names are compared as they were sent, since two drawings' names can be cleaned to the same one.
 pub fn end_other(source: Source, name: [u8]) -> Bool {
   claim before Unfinished.end_other(from, asked) { from == source and asked == name }
   claim any Unfinished.end_other returned has_ended { result == has_ended }
@@ -51,7 +52,7 @@ pub fn end_other(source: Source, name: [u8]) -> Bool {
 }
 
 // Call `end_other` first, since any upload that the port still has makes this a repeat.
-pub fn ask(source: Source, name: ProofName) -> Admission {
+pub fn ask(source: Source, name: AskedName) -> Admission {
   claim before Unfinished.admit(from, asked) { from == source and asked == name }
 
   Unfinished.admit(source, name)
@@ -77,7 +78,7 @@ fn Uploads.has(self, source: Source, id: Int) -> Bool {
   @by_source.get(source)?.id == id
 }
 
-fn Uploads.admit(edit self, source: Source, name: ProofName) -> Admission {
+fn Uploads.admit(edit self, source: Source, name: AskedName) -> Admission {
   // A request is turned away only for what its own address is doing.
   claim (result is :repeat) == (old @by_source).has(source)
   claim (result is :admitted(_))
@@ -105,7 +106,7 @@ fn Uploads.admit(edit self, source: Source, name: ProofName) -> Admission {
 }
 
 fn Uploads.end_other(edit self, source: Source, name: [u8]) -> Bool {
-  claim result == ((old @by_source).get(source) is some(was) and Text(was.name).bytes != name)
+  claim result == ((old @by_source).get(source) is some(was) and was.name.sent.bytes != name)
   claim @by_source.get(source) == if result { none } else { (old @by_source).get(source) }
 
   // No request from another address or port can end an upload.
@@ -114,7 +115,7 @@ fn Uploads.end_other(edit self, source: Source, name: [u8]) -> Bool {
   }
 
   upload = @by_source.get(source) else return false
-  if Text(upload.name).bytes == name { return false }
+  if upload.name.sent.bytes == name { return false }
   upload_ended.derive(upload.id).wake_all()
   _ = @by_source.swap_remove(source)
   true

@@ -2,7 +2,7 @@ fn source(host: u32, port: Int) -> Source {
   Source { endpoint: addr.Endpoint { address: :v4(host), port: u16(port) } }
 }
 
-fn sign() -> ProofName { ProofName.read("sign.svg") else panic("it's a plain name") }
+fn sign() -> AskedName { AskedName.read("sign.svg") else panic("it's a plain name") }
 
 fn slot_for(from: Source) -> Slot {
   :admitted(slot) = take ask(from, sign()) else panic("the request wasn't admitted")

@@ -1254,3 +1254,108 @@ test "a resend or a correction is refused if the folder was replaced by a copy d
     expect error_code(send("ann", block(1, contents))) == 0 and folder_holds([(door(1), "OPEN")])
   })
 }
+
+fn with_or_without_revisions(scene: fn()) {
+  if each(false, true) { with_revisions(scene) } else { with_server(scene) }
+}
+
+test "a proof lands under a name that Windows can open, and keeps one that it could already" {
+  letters = "x".repeat(254)
+  names: List<(Text, Text)> = [
+    (`fascia 48"x24".pdf`, "fascia 48_x24_.pdf"),
+    (`a<b>c:d"e|f?g*h.svg`, "a_b_c_d_e_f_g_h.svg"),
+    ("???", "___"),
+    ("  van.pdf . .", "van.pdf"),
+    ("{letters}?", "{letters}_"),
+    ("door .svg", "door .svg"),
+    ("CON", "CON"),
+    ("Café.svg", "Café.svg"),
+    ("sign\u{A0}", "sign\u{A0}"),
+  ]
+  with_or_without_revisions(() => {
+    var files = List<(Text, Text)>()
+    for i, (sent, stored) in names {
+      expect upload("ann", sent, drawing(i))
+      files.push((stored, drawing(i)))
+      expect folder_holds(files)
+    }
+  })
+}
+
+test "a name gets error 2 if it isn't allowed, either as it was sent or once it's cleaned" {
+  with_or_without_revisions(() => {
+    for name in ["   ", "jobs/a?.svg", ".a?", "{"x".repeat(255)} ", " ..", " .a", " .incoming"] {
+      expect error_code(ask("ann", write_request(name))) == 2 and folder_holds([])
+    }
+  })
+}
+
+test "it's the cleaned name that's taken, and the log gives the one that was sent" {
+  with_server(() => {
+    since = checkpoint()
+    ann = QuickStation("127.0.0.1", 5000)
+    expect ann.deliver(ann.begin("a:b.svg"), 1, "A")
+    for name in ["a:b.svg", "a_b.svg"] {
+      ann.request(name)
+      expect ann.receive() is some((reply, _)) and error_code(reply) == 6
+    }
+
+    expect folder_holds([("a_b.svg", "A")])
+    expect since.log_lines() == [
+      "received a:b.svg from 127.0.0.1:5000 as a_b.svg",
+      `dropped a:b.svg from 127.0.0.1:5000: "a proof with that name already exists"`,
+      `dropped a_b.svg from 127.0.0.1:5000: "a proof with that name already exists"`,
+    ]
+  })
+}
+
+test "corrections and resends go by the cleaned name" {
+  with_revisions(() => {
+    since = checkpoint()
+    ann = QuickStation("127.0.0.1", 5000)
+    for contents in ["A", "B", "B"] { expect ann.deliver(ann.begin("a:b.svg"), 1, contents) }
+
+    expect folder_holds([("a_b.svg", "A"), ("a_b-rev2.svg", "B")])
+    expect since.log_lines() == [
+      "received a:b.svg from 127.0.0.1:5000 as a_b.svg",
+      "received a:b.svg from 127.0.0.1:5000 as a_b-rev2.svg",
+      "received a:b.svg from 127.0.0.1:5000, same as a_b-rev2.svg",
+    ]
+  })
+}
+
+test "the mark and the ending are read from the cleaned name" {
+  with_revisions(() => {
+    expect upload("ann", "sign-rev5.svg. ", "A") and upload("ann", "sign.svg.", "B")
+    files: List<(Text, Text)> = [("sign-rev5.svg", "A"), ("sign-rev6.svg", "B")]
+    expect folder_holds(files)
+
+    expect upload("ann", "sign.", "C") and upload("ann", "sign.", "D")
+    expect folder_holds([("sign", "C"), ("sign-rev2", "D")] + files)
+  })
+}
+
+test "an older file keeps a name that Windows can't open, and doesn't count as the cleaned one" {
+  (sent, stored) = each<(Text, Text)>(("a:b.svg", "a_b.svg"), ("a.", "a"), (" a ", "a"))
+  with_or_without_revisions(() => {
+    io.save("proofs/{sent}", "A")
+    older = io.stat("proofs/{sent}")
+    wait(5s)
+    expect upload("ann", sent, "A") and folder_holds([(sent, "A"), (stored, "A")])
+    expect io.stat("proofs/{sent}") == older
+  })
+}
+
+test "a port's request for another name ends its upload, even if both are cleaned to the same" {
+  (first, second) =
+    each<(Text, Text)>(("a:b.svg", "a?b.svg"), ("a:b.svg", "a_b.svg"), ("a_b.svg", "a_b.svg "))
+  with_or_without_revisions(() => {
+    port = begin("ann", first)
+    expect ask("ann", write_request(first)).is_empty() and draft_count() == 1
+    expect error_code(ask("ann", write_request(second))) == 0
+
+    udp_connect_to("ann", port)
+    expect send("ann", block(1, "SECOND")).is_empty() and folder_holds([])
+    expect upload("ann", second, "SECOND") and folder_holds([("a_b.svg", "SECOND")])
+  })
+}

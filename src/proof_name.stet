@@ -6,8 +6,8 @@ const max_name_size = 255  // File systems allow no more.
 const reserved = ascii_set(`<>:"|?*`)
 const space_or_dot = ascii_set(" .")
 
-// One name, directly inside the folder.
-pub type ProofName = distinct Text where is_allowed(it)
+// One name, directly inside the folder, that Windows can open.
+pub type ProofName = distinct Text where is_allowed(it) and is_clean(it)
 
 // A leading dot is refused because it hides a file, which also keeps out `.`, `..` and the server's
 // own files. A backslash separates folders for those who open the share from Windows.
@@ -20,11 +20,27 @@ fn is_allowed(name: Str) -> Bool {
     and not name.chars.any(char => char.is_unsafe_to_print())
 }
 
+fn is_clean(name: Str) -> Bool {
+  name.bytes.all(byte => not reserved.has(byte))
+    and not name.starts_with(" ")
+    and not name.ends_with(" ")
+    and not name.ends_with(".")
+}
+
 // Such a name can't lead to another folder, to the folder itself or to a hidden file.
 pub spec fn stays_in_folder(name: [u8]) -> Bool {
   name.size > 0
     and name[0] != '.'
     and every byte in name { byte != '/' and byte != '\\' and byte != 0 }
+}
+
+// What a name is once it's cleaned.
+pub spec fn cleaning_of(name: [u8]) -> [u8] {
+  first = name.find_where(byte => byte != ' ') else return []
+  last = name.find_last_where(byte => byte != ' ' and byte != '.') else return []
+  name[first..last + 1].map(byte => {
+    if byte is '<' | '>' | ':' | '"' | '|' | '?' | '*' { '_' } else { byte }
+  })
 }
 
 pub fn ProofName.read(bytes: [u8]) -> ProofName? {

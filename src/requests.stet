@@ -8,7 +8,7 @@ import ./capacity
 import ./folder { ProofFolder }
 import ./link { Datagram, Link }
 import ./packet { Packet, Refusal }
-import ./proof_name { ProofName }
+import ./proof_name { AskedName }
 import ./transfer
 
 // Gives each datagram a task of its own, until it's canceled or the socket fails. While the server
@@ -28,12 +28,12 @@ pub fn serve(socket: net.SocketId, host: Host, proofs: ProofFolder) {
 }
 
 fn answer(caller: Link, bytes: [u8], host: Host, proofs: ProofFolder) {
-  // Unless revisions are kept, a proof gets the name that its station asked for.
+  // Unless revisions are kept, a proof gets the name that its station asked for, cleaned.
   claim before io.Folder.rename_new(_, _, to, _, _) {
-    proofs.keeps_revisions or asks_to_write(bytes, to.bytes)
+    proofs.keeps_revisions or asks_to_store_as(bytes, to.bytes)
   }
 
-  claim before folder.ProofFolder.publish(_, _, name) { asks_to_write(bytes, Text(name).bytes) }
+  claim before folder.ProofFolder.publish(_, _, name) { asks_to_store_as(bytes, Text(name).bytes) }
 
   // Repeats are answered after each proof that was stored, and never after a failure.
   claim after transfer.store_proof returned _ { transfer.linger called }
@@ -102,11 +102,18 @@ spec fn asks_to_write(bytes: [u8], name: [u8]) -> Bool {
   end < bytes.size and bytes[0] == 0 and bytes[1] == 2 and bytes[2..end] == name and bytes[end] == 0
 }
 
-fn requested_name(request: Packet) -> ProofName fails Refusal {
+// Whether it's a write request whose name, once it's cleaned, is this one.
+spec fn asks_to_store_as(bytes: [u8], name: [u8]) -> Bool {
+  packet.parse(bytes) is :write_request(sent, _)
+    and asks_to_write(bytes, sent)
+    and name == proof_name.cleaning_of(sent)
+}
+
+fn requested_name(request: Packet) -> AskedName fails Refusal {
   match request {
     :write_request(name, mode) => {
       if not mode.equals_no_case_ascii("octet") { fail :not_octet }
-      ProofName.read(name) else fail :bad_name
+      AskedName.read(name) else fail :bad_name
     }
     :read_request => fail :download
     :block(_, _) | :ack => fail :unknown_sender

@@ -8,7 +8,6 @@ test "a correction gets a mark just before its ending, or a higher number" {
   (first, second) = each<(Text, Text)>(
     ("bakery.svg", "bakery-rev2.svg"),
     ("sign", "sign-rev2"),
-    ("sign.", "sign-rev2."),
     ("sign.tar.gz", "sign.tar-rev2.gz"),
     ("Café.svg", "Café-rev2.svg"),
     ("sign-rev9.svg", "sign-rev10.svg"),
@@ -54,6 +53,8 @@ test "other proofs don't count" {
     "van-rev2-rev3.pdf",
     "caravan.pdf",
     "van.pdf-rev2",
+    "van.pdf.",
+    " van.pdf",
     ".incoming",
     "",
   )

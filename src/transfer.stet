@@ -6,7 +6,7 @@ import ./folder { Arrival, Draft, FolderMissing, ProofFolder }
 import ./link { Datagram, Link }
 import ./packet { Refusal }
 import ./progress { Progress }
-import ./proof_name { ProofName }
+import ./proof_name { AskedName, ProofName }
 
 // How long a station has to send each new block.
 const patience = 30s
@@ -26,9 +26,9 @@ StationGaveUp is Shown {
 }
 
 // Receives a proof. If that fails, it tells the station why and returns none.
-pub fn run(station: Link, slot: Slot, proofs: ProofFolder, name: ProofName) -> Progress? {
-  (progress, arrival) = store_proof(station, slot, proofs, name) catch e {
-    Log.line("dropped {Text(name)} from {station}: {e}")
+pub fn run(station: Link, slot: Slot, proofs: ProofFolder, name: AskedName) -> Progress? {
+  (progress, arrival) = store_proof(station, slot, proofs, name.cleaned) catch e {
+    Log.line("dropped {name.sent} from {station}: {e}")
     match e {
       Refusal(refusal) => refuse(station, slot, refusal)
       io.Error(error) => refuse(station, slot, refusal_for(error))
@@ -39,9 +39,9 @@ pub fn run(station: Link, slot: Slot, proofs: ProofFolder, name: ProofName) -> P
     return none
   }
 
-  var line: LogLine = "received {Text(name)} from {station}"
+  var line: LogLine = "received {name.sent} from {station}"
   match arrival {
-    :stored(given) => if given != name { line.add(" as {Text(given)}") }
+    :stored(given) => if Text(given) != name.sent { line.add(" as {Text(given)}") }
     :resend(latest) => line.add(", same as {latest}")
   }
 
