@@ -1359,3 +1359,56 @@ test "a port's request for another name ends its upload, even if both are cleane
     expect upload("ann", second, "SECOND") and folder_holds([("a_b.svg", "SECOND")])
   })
 }
+
+const cleaned_alike = ["a:b.svg", " a?b.svg.", "a_b.svg"]
+
+test "of stations whose names are cleaned to the same one, only one gets it" {
+  with_server(() => {
+    arrived = simulate(only: [], () => {
+      tasks.map_index(3, i => upload("station-{i}", cleaned_alike[i], drawing(i)))
+    })
+
+    expect arrived.count(is_kept => is_kept) == 1
+    expect arrived.find(true) is some(i) and folder_holds([("a_b.svg", drawing(i))])
+  })
+}
+
+test "with revisions, stations whose names are cleaned to the same one get a revision each" {
+  with_revisions(() => {
+    uploads = List.filled_by(3, i => (Text(cleaned_alike[i]), "drawing {i}"))
+    expect simulate(only: [], () => finish_together("station", uploads))
+
+    names: List<Text> = ["a_b.svg", "a_b-rev2.svg", "a_b-rev3.svg"]
+    stored = names.map(name => (name, read_file("proofs/{name}") else ""))
+    expect stored.map(file => file.1).sorted() == uploads.map(sent => sent.1)
+    expect folder_holds(stored)
+  })
+}
+
+table NamePiece | text: Str {
+  nothing       | ""
+  space         | " "
+  dot           | "."
+  colon         | ":"
+  letter        | "a"
+  mark          | "-rev2"
+}
+
+test "whatever name is sent twice, both drawings are kept under names that Windows can open" (
+  pieces: [NamePiece; 5],
+) {
+  sent = pieces.map(piece => piece.text).join("")
+  with_revisions(() => {
+    if sent.trim_start().first_bytes(1) is "" | "." {
+      expect error_code(ask("ann", write_request(sent))) == 2 and folder_holds([])
+      return
+    }
+
+    expect upload("ann", sent, "A") and upload("ann", sent, "B")
+    names = io.list_names("proofs").filter(name => name != ".incoming")
+    expect names.filter_map(name => read_file("proofs/{name}")).sorted() == ["A", "B"]
+    for name in names {
+      expect not name.has(':') and name == name.trim() and not name.ends_with(".")
+    }
+  })
+}

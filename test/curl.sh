@@ -38,6 +38,12 @@ exits_with() {
   [ "$code" -eq "$expected" ] || { echo "$*: exited with $code, not $expected"; exit 1; }
 }
 
+# Windows couldn't open this name.
+head -c 1500 /dev/urandom > 'fascia 48"x24".pdf'
+upload 'fascia 48"x24".pdf' ""
+[ "$(ls proofs)" = 'fascia 48_x24_.pdf' ]
+cmp 'fascia 48"x24".pdf' 'proofs/fascia 48_x24_.pdf'
+
 # curl 7.88 goes on sending after a final block that's numbered 65,535, so this stops one block short
 # of the limit. largest.stet sends the largest proof.
 for size in 0 511 512 513 33553407; do
