@@ -68,6 +68,9 @@ claim before io.Folder.rename_new(opened, _, to, _, into) {
   is_given_folder(opened) and into is none and proof_name.stays_in_folder(to.bytes)
 }
 
+// And Windows can open it there.
+claim before io.Folder.rename_new(_, _, to, _, _) { proof_name.suits_windows(to.bytes) }
+
 // No file is created but a draft, in that folder.
 claim before io.Folder.create_new(opened, path, _, _, _) {
   is_given_folder(opened) and folder.is_draft_path(path)

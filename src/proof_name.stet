@@ -21,6 +21,8 @@ fn is_allowed(name: Str) -> Bool {
 }
 
 fn is_clean(name: Str) -> Bool {
+  claim result == suits_windows(name.bytes)
+
   name.bytes.all(byte => not reserved.has(byte))
     and not name.starts_with(" ")
     and not name.ends_with(" ")
@@ -32,6 +34,12 @@ pub spec fn stays_in_folder(name: [u8]) -> Bool {
   name.size > 0
     and name[0] != '.'
     and every byte in name { byte != '/' and byte != '\\' and byte != 0 }
+}
+
+pub spec fn suits_windows(name: [u8]) -> Bool {
+  name.first() is not some(' ')
+    and name.last() is not some(' ' | '.')
+    and every byte in name { byte is not '<' | '>' | ':' | '"' | '|' | '?' | '*' }
 }
 
 // What a name is once it's cleaned.
@@ -52,16 +60,28 @@ pub fn ProofName.read(bytes: [u8]) -> ProofName? {
 
 // The name in a station's request, and the one that its proof goes by in the folder.
 pub type AskedName { pub readonly sent: Text, pub readonly cleaned: ProofName }
+  claim Text(@cleaned).bytes == cleaning_of(@sent.bytes)
 
 // A name has to be allowed as it was sent, and again once it's cleaned, since that can leave it
 // empty or with a leading dot.
 pub fn AskedName.read(bytes: [u8]) -> AskedName? {
+  claim if result is some(name) { name.sent.bytes == bytes and is_allowed(name.sent) }
+
+  // A name that needs no cleaning is accepted as it is.
+  claim if ProofName.read(bytes) is some(plain) { result is some(name) and name.cleaned == plain }
+
   sent = try bytes.utf8()
   if not is_allowed(sent) { return none }
   AskedName { sent, cleaned: try ProofName.read(clean(bytes)) }
 }
 
 fn clean(name: [u8]) -> List<u8> {
+  claim result == cleaning_of(name)
+
+  // Cleaning always does its job, and changes nothing where there's none to do.
+  claim suits_windows(result)
+  claim if suits_windows(name) { result == name }
+
   trimmed = name.trim_start_chars(" ").trim_end_chars(space_or_dot)
   trimmed.map(byte => if reserved.has(byte) { '_' } else { byte })
 }

@@ -55,6 +55,9 @@ fn answer(caller: Link, bytes: [u8], host: Host, proofs: ProofFolder) {
     is_source_of(source, caller) and asks_to_write(bytes, name)
   }
 
+  // An upload is listed under the name as it was sent, which is what later requests are held to.
+  claim before admission.ask(_, name) { asks_to_write(bytes, name.sent.bytes) }
+
   claim before admission.ask { admission.end_other returned false }
   claim if packet.parse(bytes) is :write_request(_, _) { admission.end_other called }
 
