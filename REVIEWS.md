@@ -61,3 +61,53 @@ Each of these was seen, and may be deliberate. README.md or NOTES.md gives the r
 7. **An accent that isn't in UTF-8 is refused.** `café.svg` in Windows-1252 gets error 2, whose message speaks only of folders and dots.
 8. **curl hangs on a proof of 33,553,408 bytes,** though it arrives whole.
 9. **Proofs miss a group that's given to the folder after the first start.** After `chgrp` and `chmod 2770` on the folder, a file made there by hand gets its group, but new proofs keep the server's, even after a restart. With a umask of 007, that group's members then have no permission to read them. It works if the folder is set up before the first start.
+
+## 2027-01-06, at 395b22c
+This review looked where the one above didn't, at the same code. There's one new bug, and it's worse than those two: drawings are acknowledged, and then are under the wrong names or missing.
+
+### What was tried
+All of it ran on the built server, with curl 7.88.1 and with scripted stations.
+- A full server whose waiting stations repeat their requests, from new ports and from a fixed one.
+- Errors injected by strace, with and without `--revisions`: a full disk or quota at a write or the rename, a full disk or an I/O error at each sync, a listing that fails, and a disk with no hard links or no rename that refuses a taken name. No partial proof or draft was left, and no failed upload was acknowledged.
+- Syncs that take a second each, a server that's paused for 36 seconds during 100 uploads, a flood of stray blocks, and 9,000 places in use, which took 65 MB.
+- Every Unicode character in a name, and files in the folder whose names aren't UTF-8 or have what's nearly a mark.
+- 17 ways to give `--folder`, a link to it that's pointed elsewhere, 30 stations at once on a folder that's just been replaced, and one server's folder inside another's.
+- IPv6, two servers on one port, limits of 12 to 36 open files, and curl's block sizes and other options.
+
+Not tried: a real power cut, full disk or share, a server that isn't root, and listening on every address at once.
+
+### Bugs
+**1. After a wait at a full server, a station that keeps its port has its drawings stored under each other's names.**
+
+Input: start the server as in README.md, after `ulimit -n 1024`. Then run this in bash, which takes under two minutes. The first two loops take all 464 places, and the third sends five proofs in turn from one port.
+
+    url=tftp://127.0.0.1:6969; SECONDS=0
+    for i in $(seq 9); do echo x | curl -s -T - $url/other$i.svg; sleep 3; done
+    for i in $(seq 10 464); do echo x | curl -s -T - $url/other$i.svg; done
+    sleep $((80 - SECONDS))
+    for n in a b c d e; do
+      echo "drawing $n" | curl -s --local-port 7001 -T - $url/$n.svg; echo "$n: $?"
+    done
+    grep drawing proofs/*
+
+The right answer: each drawing lands under its own name, or at the least its station gets an error. That's rules 2 and 4 in NOTES.md, and rule 14 with `--revisions`. README.md warns of a port that asks for another name before its upload is finished, but this station never does. It sees each upload to its end, and no datagram is lost on the way. It just repeats its request for `a.svg` once while it waits, as TFTP has it do.
+
+What happened, in both of two runs each way:
+
+| Sent as | Without `--revisions` | With `--revisions` |
+|-|-|-|
+| `a.svg` | exit 0, in `a.svg` | exit 0, in `a.svg` |
+| `b.svg` | exit 73 (error 6), though the name was free | exit 0, in `a-rev2.svg` |
+| `c.svg` | exit 0, in `b.svg` | exit 0, in `b.svg` |
+| `d.svg` | exit 0, in `c.svg` | exit 0, in `c.svg` |
+| `e.svg` | exit 0, in `d.svg` | exit 0, in `d.svg` |
+
+There was no `e.svg`. The log had ordinary lines such as `received b.svg from 127.0.0.1:7001`, and later dropped `e.svg` for a block that didn't come. Without `--local-port`, all five landed rightly.
+
+Other timings went wrong too. When places came free a tenth of a second apart, `--revisions` gave the same result, and without it `b.svg` and `c.svg` were refused. After a wait of about 75 seconds with `--revisions`, seven different proofs landed as `a-rev2.svg` to `a-rev8.svg`, and curl exited with 0 each time.
+
+### For the owner to decide
+Each of these was seen with `--revisions`, and follows the rules in NOTES.md.
+1. **Sending old files again can undo a correction.** The folder has a misspelled `a.svg` and its correction, `a-rev2.svg`. A station sends its copies of both again, `a-rev2.svg` first. The misspelled drawing becomes the current one, as `a-rev3.svg`, and each further round adds two revisions.
+2. **A failed export can become the current revision.** `false | curl -T - tftp://127.0.0.1:6969/a.svg` stores an empty file as the latest, and curl exits with 0.
+3. **On a slow disk, resends wait for each other's syncs.** With each sync slowed to a second, 100 new proofs at once took 4 seconds, and resending them took 102. README.md says that uploads take turns, but gives only the time to list the folder.
