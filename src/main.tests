@@ -277,13 +277,15 @@ test "an address may have 128 uploads at once, and finished ones don't count" {
   })
 }
 
-// With 40 open files, the server holds three uploads.
-fn with_room_for_three(scene: fn()) {
+fn with_open_files(limit: Size, options: [Str], scene: fn()) {
   scenarios.run(() => {
-    _ = ProcessControl.set_resource_limit(:files, 40, 40)
+    _ = ProcessControl.set_resource_limit(:files, limit, limit)
     main()
-  }, settings: server_options, scene)
+  }, settings: options, scene)
 }
+
+// With 40 open files, the server holds three uploads.
+fn with_room_for_three(scene: fn()) { with_open_files(40, server_options, scene) }
 
 // Like `send`, but passes over the reminders that have piled up.
 fn send_after_reminders(station: Str, bytes: [u8], stored: u16) -> List<u8> {
@@ -359,6 +361,46 @@ test "a full server ends a port's upload when it reads the request, and frees it
     expect send("bo", error(0)).is_empty()
     expect error_code(receive("ann", 100ms)) == 0 and draft_count() == 1
     expect upload("ann", "dentist.svg", "DENTIST") and upload("di", "di.svg", "OPEN")
+  })
+}
+
+test "a station that keeps its port and waits for a place has each proof under its own name" {
+  options = if each(false, true) { revision_options[..] } else { server_options[..] }
+  with_open_files(64, options, () => {
+    var files = List<(Text, Text)>()
+    for i in 0..14 {
+      expect upload("other-{i}", "other{i}.svg", "x")
+      files.push(("other{i}.svg", "x"))
+      wait(3s)
+    }
+
+    // The first place comes free about ten seconds after this.
+    wait(35s)
+    for stem in ["a", "b", "c", "d", "e"] {
+      station = QuickStation("127.0.0.1", 7001)
+      expect station.wait_and_upload("{stem}.svg", "drawing {stem}", retry: 6s)
+      files.push(("{stem}.svg", "drawing {stem}"))
+    }
+
+    expect folder_holds(files)
+  })
+}
+
+test "at a full server, a request for another name ends its port's wait or upload at once" {
+  with_open_files(64, server_options, () => {
+    for i in 0..13 { expect upload("other-{i}", "{i}.svg", "x") }
+    port = begin("ann", "old.svg")
+
+    expect ask("bo", write_request("a.svg")).is_empty()
+    refusal = ask("bo", write_request("b.svg"))
+    expect error_code(refusal) == 0 and refusal.contains("send the proof again")
+
+    expect error_code(ask("ann", write_request("new.svg"))) == 0
+    udp_connect_to("ann", port)
+    expect send("ann", block(1, "NEW")).is_empty()
+
+    expect receive("ann", 100s).is_empty() and receive("bo", 1s).is_empty()
+    expect folder_holds(List.filled_by(13, i => ("{i}.svg", Text("x"))))
   })
 }
 

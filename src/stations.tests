@@ -88,11 +88,11 @@ pub fn QuickStation.request(self, name: Str) {
 
 pub fn QuickStation.send(self, to: net.Peer, bytes: [u8]) { _ = Udp.reply(@socket, to, bytes) }
 
-// Returns the next datagram and its sender, if one arrives within a second.
-pub fn QuickStation.receive(self) -> (List<u8>, net.Peer)? {
+// Returns the next datagram and its sender, if one arrives in time.
+pub fn QuickStation.receive(self, limit: Duration = 1s) -> (List<u8>, net.Peer)? {
   var bytes = List<u8>()
   :ok(_, sender) =
-    tasks.limit_waits(1s, () => Udp.receive(@socket, edit bytes, 516)) else return none
+    tasks.limit_waits(limit, () => Udp.receive(@socket, edit bytes, 516)) else return none
   (bytes, sender)
 }
 
@@ -107,4 +107,16 @@ pub fn QuickStation.begin(self, name: Str) -> net.Peer {
 pub fn QuickStation.deliver(self, to: net.Peer, number: u16, body: [u8]) -> Bool {
   @send(to, block(number, body))
   @receive() == (ack(number), to)
+}
+
+// Uploads a drawing of one block. Like curl, it repeats its request until something answers, and
+// takes the first datagram that comes for that answer. Returns whether the block was acknowledged.
+pub fn QuickStation.wait_and_upload(self, name: Str, contents: Str, retry: Duration) -> Bool {
+  for _ in 0..=600s.ms() / retry.ms() {
+    @request(name)
+    (reply, upload) = @receive(retry) else continue
+    return reply == ack(0) and @deliver(upload, 1, contents)
+  }
+
+  false
 }
