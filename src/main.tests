@@ -1,5 +1,6 @@
 // These tests run the real main on a simulated network, disk and clock.
 import file_details
+import net
 import server/scenarios {
   checkpoint, power_loss, read_file, read_file_bytes, remove_file, send_sigterm, set_disk_fault,
   start, udp_connect_to, wait,
@@ -401,6 +402,100 @@ test "at a full server, a request for another name ends its port's wait or uploa
 
     expect receive("ann", 100s).is_empty() and receive("bo", 1s).is_empty()
     expect folder_holds(List.filled_by(13, i => ("{i}.svg", Text("x"))))
+  })
+}
+
+type Seconds = Int where 0 <= it <= 30
+
+// When a station starts, and how often it repeats a request that gets no answer.
+data Habits { delay: Seconds, retry: RetrySeconds }
+
+test "however stations wait for places and repeat their requests, each proof has its own name" (
+  gaps: [Seconds; 3],
+  habits: [Habits; 2],
+  keeps_revisions: Bool,
+) {
+  with_open_files(40, if keeps_revisions { revision_options } else { server_options }, () => {
+    var files = List<(Text, Text)>()
+    for i, gap in gaps {
+      expect upload("other-{i}", "other{i}.svg", "x")
+      files.push(("other{i}.svg", "x"))
+      wait(1s * gap)
+    }
+
+    sent = tasks.map_index(2, i => {
+      wait(1s * habits[i].delay)
+      station = QuickStation("127.0.0.1", if i == 0 { 7001 } else { 7002 })
+      ["a", "b", "c"].map(stem => {
+        (name, contents) = ("{stem}{i}.svg", "drawing {stem}{i}")
+        expect station.wait_and_upload(name, contents, retry: 1s * habits[i].retry)
+        (name, contents)
+      })
+    })
+
+    expect folder_holds(files + sent[0] + sent[1])
+  })
+}
+
+type Caller = ann | bo | cy | di
+type Choice = first | second
+type Call = asks(Caller, Choice) | gives_up(Caller)
+
+// Two places are taken throughout, so the callers share one. There are too few calls for a reminder
+// to fall due among them.
+test "whatever ports ask of a full server, each has one place in line, and they're served in order" (
+  calls: [Call; 12],
+) {
+  with_room_for_three(() => {
+    for station in ["ed", "flo"] { _ = begin(station, "{station}.svg") }
+    stations = [5000, 5001, 5002, 5003].map(port => {
+      QuickStation("127.0.0.1", net.Port.of(port) else panic("it's in range"))
+    })
+
+    // Whoever is first in line has the place, and `accepted` is the port of that upload.
+    var line = List<(Caller, Text)>(), accepted: net.Peer? = none
+    for call in calls {
+      served = line.first()?.0
+      var refused: Caller? = none
+      match call {
+        :asks(caller, choice) => {
+          name = "{caller}-{choice}.svg"
+          stations[Int(caller)].request(name)
+          if line.find_where(entry => entry.0 == caller) is some(at) {
+            if line[at].1 != name { refused = line.remove(at).0 }
+          } else {
+            line.push((caller, name))
+          }
+        }
+        :gives_up(caller) => if caller == served and accepted is some(port) {
+          stations[Int(caller)].send(port, error(0))
+          _ = line.remove(0)
+        }
+      }
+
+      wait(50ms)
+      for caller in Caller.all {
+        station = stations[Int(caller)]
+        if caller == refused {
+          expect station.receive(1ms) is some((reply, _)) and error_code(reply) == 0
+        } else if caller == line.first()?.0 and caller != served {
+          answer = station.receive(1ms)
+          expect answer?.0 == ack(0)
+          accepted = answer?.1
+        }
+
+        expect station.receive(1ms) is none
+      }
+    }
+
+    var files: List<(Text, Text)> = [("ed.svg", "ed"), ("flo.svg", "flo")]
+    if line.first() is some((caller, name)) and accepted is some(port) {
+      expect stations[Int(caller)].deliver(port, 1, name)
+      files.push((name, name))
+    }
+
+    for station in ["ed", "flo"] { expect send(station, block(1, station)) == ack(1) }
+    expect folder_holds(files)
   })
 }
 
