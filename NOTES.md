@@ -1,7 +1,7 @@
 # Notes
 
 ## Open questions
-- A port has an unfinished upload of `a:b.svg`, and asks for `a?b.svg` or `a_b.svg`. Is that a repeat, since they're all cleaned to one name? It's likely another drawing, whose blocks could get into the first, so rules 2 and 11 come first: it counts as another name, and ends the upload.
+None.
 
 ## Rules that must always hold
 1. Nobody sees half a drawing: a proof appears only after its final block is stored, even if the server crashes.
@@ -14,13 +14,14 @@
 8. The server removes nothing but its own drafts.
 9. Only one server uses the folder at a time.
 10. A full server doesn't harm the uploads that it has accepted.
-11. Once the server has handled a port's request for another name, no later block goes into the upload that the port had unfinished.
+11. Once the server has handled a port's request for another name, no later block goes into the upload that the port had unfinished. Being full doesn't put that off.
 12. No request from another address or port can end an upload.
 13. A running server never creates the shared folder, or any folder above it.
 14. With `--revisions`, just after a proof is stored or found to be a resend, its latest revision holds exactly that station's drawing, unless another program interferes.
 15. No earlier revision is ever changed, renamed or removed.
 16. No proof is stored under a name that has `<`, `>`, `:`, `"`, `|`, `?` or `*`, begins with a space, or ends with a space or a dot.
 17. A name that needs no cleaning is handled just as it would be if no name were cleaned.
+18. A station that sees each upload to its end never has a drawing stored under another's name because it had to wait.
 
 ## Other rules
 - A name is 1 to 255 bytes of UTF-8, with no slash, backslash, leading dot, control character or change of text direction. Any other gets error 2. That goes for the name as it was sent, and again once it's cleaned, so a name of only spaces gets error 2, and so does a space followed by `.a`.
@@ -36,13 +37,14 @@
 - A repeated request for an unfinished upload starts nothing, and is answered by that next reminder.
 - A port carries one upload at a time. A write request for another name, from the address and port of an unfinished upload, ends that upload: its draft is removed and it sends nothing more. But if its final block has already come, its proof may still be stored and acknowledged.
 - That request starts nothing. It gets one error 0, which says to send the proof again, or error 2 or 4 if its name or mode is bad. The port's next request is served as usual.
-- The names are compared as they were sent, byte for byte, before any cleaning. A download request ends no upload, and nor does a write request whose name or mode lacks its closing zero byte.
-- An upload is unfinished until it sends its final acknowledgment or an error, or handles its station's error.
+- The names are compared as they were sent, byte for byte, before any cleaning, so `a?b.svg` is another name than `a:b.svg`. A download request ends no upload, and nor does a write request whose name or mode lacks its closing zero byte.
+- An upload is unfinished from its request on, even while it waits for a place, until it sends its final acknowledgment or an error, or handles its station's error.
 - A request that's repeated after its upload has finished counts as a new one, so it gets error 6 while the proof is there. With `--revisions` it's accepted, and stores nothing unless its blocks follow.
 - A repeated final block is acknowledged for 90 seconds, unless the server stops first. A station that then starts again gets error 6, and its proof is there. With `--revisions` that's an upload like any other.
 - One address may have 128 unfinished uploads, and gets error 0 for more. There's no quota on its proofs.
-- The server holds a little under half as many uploads as it may open files (464 for 1,024), or one for each 128 KB of a memory limit if that's fewer. Those that finished in the last 90 seconds count. Further requests wait, and are served in order. If the system's queue for the port overflows, the request is lost and its station has to repeat it.
-- A shutdown drops unfinished uploads with error 0.
+- The server holds a little under half as many uploads as it may open files (464 for 1,024), or one for each 128 KB of a memory limit if that's fewer. Those that finished in the last 90 seconds count. Further requests wait, and are served in order. Up to 1,024 may wait, and any more get error 0.
+- A full server reads each request as it comes. Repeating one that waits adds nothing, and one for another name ends it. Only an upload's start has to wait, and with it the refusal of a taken name or a missing folder.
+- A shutdown drops running uploads with error 0, and doesn't answer the requests that wait.
 - A start creates the folder if it's missing, and removes the drafts that a crash left.
 - While the folder is missing, or a file has its name, a request that would start an upload gets error 0. That and the log say that the folder is missing.
 - A draft is a regular file in `.incoming` that's named by a UUID. Anything else there is left alone.

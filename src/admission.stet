@@ -1,27 +1,36 @@
-// Decides which requests start an upload, and which end one.
+// Decides which requests start an upload, in what order, and which end one.
 must only panic explicitly
 
 import addr
+import net
 import tasks
 import ./proof_name { AskedName }
 
-// So that one faulty station can't take all of the server's sockets.
+// So that one faulty station can't take all of the server's sockets, or the whole line.
 const max_uploads_per_address = 128
 
+// So that a flood of requests can't take the memory that running uploads need.
+const max_waiting = 1024
+
+const upload_admitted = tasks.Notify.new()
 const upload_ended = tasks.Notify.new()
 
-shared port Unfinished = Uploads { admit, end_other, has, release }
+shared port Unfinished = Uploads { admit, start_next, end_other, has, release }
 
 default Unfinished = Uploads {}
 
 // A station's address and port. The zone tells apart link-local addresses on different networks.
 pub data Source { endpoint: addr.Endpoint, zone: u32 = 0 }
 
-// An upload counts as unfinished until this is released or dropped, or its port asks for another
-// name. The id tells it from that port's later uploads.
-pub unique type Slot { pub readonly source: Source, id: Int } cleanup Unfinished.release(source, id)
+// Who asked to upload, and under what name.
+pub data Request { peer: net.Peer, name: AskedName }
 
-pub type Admission = admitted(Slot) | repeat | too_many
+// An upload that has its place. It counts as unfinished until this is released or dropped, or its
+// port asks for another name. The id tells it from that port's later uploads.
+pub unique type Slot { pub readonly source: Source, id: Int, pub readonly request: Request }
+  cleanup Unfinished.release(source, id)
+
+pub type Admission = admitted | repeat | too_many
 
 pub data SlotEnded {}
 
@@ -29,16 +38,23 @@ pub SlotEnded is Shown {
   fn text(self) -> LogLine { "the station asked for another name" }
 }
 
-data Upload { id: Int, name: AskedName }
+// An upload is unfinished from its request on, so the same rules cover it while it waits for a
+// place. The ids give the order of the requests.
+data Upload { id: Int, request: Request, is_waiting: Bool }
 
 // A port carries one upload at a time.
 type Uploads { by_source: Map<Source, Upload> = Map(), next_id: Int = 0 }
   claim every _, upload in @by_source { upload.id < @next_id }
 
-  // No id is given out twice, so an upload that has ended never counts again.
+  // No id is given out twice, so an upload that has ended never counts again. An upload keeps the
+  // request that it came from, and never goes back into the line.
   claim every method {
     @next_id >= old @next_id and every source, upload in @by_source {
-      upload.id >= old @next_id or (old @by_source).get(source) == upload
+      upload.id >= old @next_id
+        or ((old @by_source).get(source) is some(was)
+          and was.id == upload.id
+          and was.request == upload.request
+          and (was.is_waiting or not upload.is_waiting))
     }
   }
 
@@ -51,11 +67,17 @@ pub fn end_other(source: Source, name: [u8]) -> Bool {
   Unfinished.end_other(source, name)
 }
 
-// Call `end_other` first, since any upload that the port still has makes this a repeat.
-pub fn ask(source: Source, name: AskedName) -> Admission {
-  claim before Unfinished.admit(from, asked) { from == source and asked == name }
+// Puts an upload in line for a place. Call `end_other` first, since any upload that the port still
+// has makes this a repeat.
+pub fn ask(source: Source, request: Request) -> Admission {
+  claim before Unfinished.admit(from, asked) { from == source and asked == request }
 
-  Unfinished.admit(source, name)
+  Unfinished.admit(source, request)
+}
+
+// Waits until an upload is in line, and gives the first its place. Call it when one is free.
+pub fn next_in_line() -> tasks.Next<Slot> {
+  upload_admitted.wait_for_item(() => Unfinished.start_next())
 }
 
 // Another task can end the upload at any wait, so call this after each one.
@@ -78,16 +100,18 @@ fn Uploads.has(self, source: Source, id: Int) -> Bool {
   @by_source.get(source)?.id == id
 }
 
-fn Uploads.admit(edit self, source: Source, name: AskedName) -> Admission {
-  // A request is turned away only for what its own address is doing.
+fn Uploads.admit(edit self, source: Source, request: Request) -> Admission {
+  // A request is turned away only for what its own address is doing, or because the line is full.
   claim (result is :repeat) == (old @by_source).has(source)
-  claim (result is :admitted(_))
+  claim (result is :admitted)
     == (not (old @by_source).has(source)
       and (old @by_source).count((other, _) => other.endpoint.address == source.endpoint.address)
-        < 128)
+        < 128
+      and (old @by_source).count((_, upload) => upload.is_waiting) < 1024)
 
-  claim if result is :admitted(slot) {
-    slot.source == source and @by_source.get(source) == Upload { id: slot.id, name }
+  // It goes to the end of the line, and a repeat adds nothing.
+  claim if result is :admitted {
+    @by_source.get(source) == Upload { id: old @next_id, request, is_waiting: true }
   } else {
     @by_source.get(source) == (old @by_source).get(source)
   }
@@ -98,15 +122,49 @@ fn Uploads.admit(edit self, source: Source, name: AskedName) -> Admission {
 
   if @by_source.has(source) { return :repeat }
   from_address = @by_source.count((other, _) => other.endpoint.address == source.endpoint.address)
-  if from_address >= max_uploads_per_address { return :too_many }
-  id = @next_id
+  waiting = @by_source.count((_, upload) => upload.is_waiting)
+  if from_address >= max_uploads_per_address or waiting >= max_waiting { return :too_many }
+  @by_source[source] = Upload { id: @next_id, request, is_waiting: true }
   @next_id += 1
-  @by_source[source] = Upload { id, name }
-  :admitted(Slot { source, id })
+  upload_admitted.wake_all()
+  :admitted
+}
+
+fn Uploads.start_next(edit self) -> Slot? {
+  // Nobody is passed over.
+  claim every _, upload in old @by_source {
+    if upload.is_waiting { result is some(slot) and slot.id <= upload.id }
+  }
+
+  // A place goes to a request that's waiting, which then waits no more.
+  claim if result is some(slot) {
+    (old @by_source).get(slot.source)
+        == Upload { id: slot.id, request: slot.request, is_waiting: true }
+      and @by_source.get(slot.source)
+        == Upload { id: slot.id, request: slot.request, is_waiting: false }
+  }
+
+  claim every other: Source {
+    result?.source == other or @by_source.get(other) == (old @by_source).get(other)
+  }
+
+  source = try @first_in_line()
+  edit upload = @by_source.get(source) else panic("it was just found")
+  upload.is_waiting = false
+  Slot { source, id: upload.id, request: upload.request }
+}
+
+fn Uploads.first_in_line(self) -> Source? {
+  waiting = @by_source.filter_map((source, upload) => {
+    if upload.is_waiting { (upload.id, source) } else { none }
+  })
+
+  waiting.min_by(((id, _)) => id)?.1
 }
 
 fn Uploads.end_other(edit self, source: Source, name: [u8]) -> Bool {
-  claim result == ((old @by_source).get(source) is some(was) and was.name.sent.bytes != name)
+  claim result
+    == ((old @by_source).get(source) is some(was) and was.request.name.sent.bytes != name)
   claim @by_source.get(source) == if result { none } else { (old @by_source).get(source) }
 
   // No request from another address or port can end an upload.
@@ -115,7 +173,7 @@ fn Uploads.end_other(edit self, source: Source, name: [u8]) -> Bool {
   }
 
   upload = @by_source.get(source) else return false
-  if upload.name.sent.bytes == name { return false }
+  if upload.request.name.sent.bytes == name { return false }
   upload_ended.derive(upload.id).wake_all()
   _ = @by_source.swap_remove(source)
   true

@@ -1,23 +1,30 @@
+import net { fake_sender }
+
 fn source(host: u32, port: Int) -> Source {
   Source { endpoint: addr.Endpoint { address: :v4(host), port: u16(port) } }
 }
 
-fn sign() -> AskedName { AskedName.read("sign.svg") else panic("it's a plain name") }
+fn sign() -> Request {
+  name = AskedName.read("sign.svg") else panic("it's a plain name")
+  Request { peer: fake_sender([0, 0, 0, 1], 5000), name }
+}
+
+fn start_next() -> Slot { Unfinished.start_next() else panic("nobody is waiting") }
 
 fn slot_for(from: Source) -> Slot {
-  :admitted(slot) = take ask(from, sign()) else panic("the request wasn't admitted")
-  slot
+  expect ask(from, sign()) is :admitted
+  start_next()
 }
 
 test "a request is a repeat while the same station is uploading the same name" {
-  first = ask(source(1, 5000), sign())
-  expect first is :admitted(_) and not end_other(source(1, 5000), "sign.svg")
+  first = slot_for(source(1, 5000))
+  expect not end_other(source(1, 5000), "sign.svg")
   expect ask(source(1, 5000), sign()) is :repeat
-  expect ask(source(1, 5001), sign()) is :admitted(_)
-  expect ask(source(2, 5000), sign()) is :admitted(_)
+  expect ask(source(1, 5001), sign()) is :admitted
+  expect ask(source(2, 5000), sign()) is :admitted
 
   _ = take first
-  expect ask(source(1, 5000), sign()) is :admitted(_)
+  expect ask(source(1, 5000), sign()) is :admitted
 }
 
 test "only its own port's request for another name ends an upload" {
@@ -43,11 +50,28 @@ test "an upload that was ended isn't mixed up with its port's next one, even of 
 }
 
 test "an address that has too many uploads doesn't keep out another" {
-  var held = List<Admission>()
-  for port in 0..128 { held.push(ask(source(1, port), sign())) }
-  expect held.all(admission => admission is :admitted(_))
-  expect ask(source(1, 5000), sign()) is :too_many and ask(source(2, 5000), sign()) is :admitted(_)
+  var held = List<Slot>()
+  for port in 0..128 { held.push(slot_for(source(1, port))) }
+  expect ask(source(1, 5000), sign()) is :too_many and ask(source(2, 5000), sign()) is :admitted
 
   _ = held.pop()
-  expect ask(source(1, 5000), sign()) is :admitted(_)
+  expect ask(source(1, 5000), sign()) is :admitted
+}
+
+test "requests that wait count against their address" {
+  for port in 0..128 { expect ask(source(1, port), sign()) is :admitted }
+  expect ask(source(1, 5000), sign()) is :too_many and ask(source(2, 5000), sign()) is :admitted
+}
+
+test "1,024 requests may wait, and they keep their order when one leaves the line" {
+  for host in 0..1024 { expect ask(source(u32(host), 5000), sign()) is :admitted }
+  expect ask(source(2000, 5000), sign()) is :too_many and ask(source(7, 5000), sign()) is :repeat
+
+  expect end_other(source(7, 5000), "other.svg")
+  expect ask(source(7, 5000), sign()) is :admitted
+  for host in 0..1024 {
+    if host != 7 { expect start_next().source == source(u32(host), 5000) }
+  }
+
+  expect start_next().source == source(7, 5000) and Unfinished.start_next() is none
 }

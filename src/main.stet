@@ -47,7 +47,7 @@ claim never uses io.make_private_folders except [folder.open]
 // These are the only ways to acknowledge a block.
 claim never uses Udp.reply except [link.Link.acknowledge, link.Link.refuse]
 claim never uses link.Link.acknowledge except [transfer.store_proof, transfer.linger]
-claim never uses transfer.linger except [requests.answer]
+claim never uses transfer.linger except [requests.run_upload]
 
 // And this is the only way for one task to end another's upload.
 claim never uses admission.end_other except [requests.answer]

@@ -346,7 +346,7 @@ test "a request that was repeated while it waited starts one upload, and doesn't
     expect send("ann", error(0)).is_empty() and is_accepted_within("di", 100ms)
     expect send("di", block(1, full("a"))) == ack(1)
 
-    // The server reads the repeats now, and they don't keep the place that has come free.
+    // The repeats don't take the next place that comes free.
     expect send("bo", error(0)).is_empty() and draft_count() == 2
     expect upload("ed", "ed.svg", "OPEN")
     expect send("di", block(2, "b")) == ack(2)
@@ -354,14 +354,38 @@ test "a request that was repeated while it waited starts one upload, and doesn't
   })
 }
 
-test "a full server ends a port's upload when it reads the request, and frees its place" {
+test "a full server ends a port's upload as soon as it asks for another name, and frees its place" {
   with_room_for_three(() => {
     for station in ["ann", "bo", "cy"] { _ = begin(station, "{station}.svg") }
-    expect ask("ann", write_request("dentist.svg")).is_empty() and draft_count() == 3
+    expect error_code(ask("ann", write_request("dentist.svg"))) == 0 and draft_count() == 2
 
-    expect send("bo", error(0)).is_empty()
-    expect error_code(receive("ann", 100ms)) == 0 and draft_count() == 1
+    expect send("bo", error(0)).is_empty() and draft_count() == 1
     expect upload("ann", "dentist.svg", "DENTIST") and upload("di", "di.svg", "OPEN")
+  })
+}
+
+test "a flood of requests is turned away once the line is full, and harms no upload" {
+  with_room_for_three(() => {
+    for station in ["ann", "bo", "cy"] { _ = begin(station, "{station}.svg") }
+    addresses: [Host; 8] = [
+      "127.0.1.1", "127.0.1.2", "127.0.1.3", "127.0.1.4", "127.0.1.5", "127.0.1.6", "127.0.1.7",
+      "127.0.1.8",
+    ]
+    flood = List.filled_by(1024, i => QuickStation(addresses[i % 8], 0))
+    for i, station in flood {
+      station.request("{i}.svg")
+      if i % 64 == 63 { wait(10ms) }
+    }
+
+    refusal = ask("di", write_request("di.svg"))
+    expect error_code(refusal) == 0 and refusal.contains("busy")
+    expect error_code(ask("ann", write_request("dentist.svg"))) == 0
+    expect flood[0].receive(1ms)?.0 == ack(0) and flood[1023].receive(1ms) is none
+
+    for station in ["bo", "cy"] {
+      expect send(station, block(1, station)) == ack(1)
+      expect read_file("proofs/{station}.svg") == station
+    }
   })
 }
 
@@ -783,6 +807,7 @@ test "an upload that's ended while a new folder is being synced is never acknowl
     set_disk_fault(:slow(100ms))
     ann = QuickStation("127.0.0.1", 5000)
     ann.request("bakery.svg")
+    wait(50ms)
     ann.request("dentist.svg")
     expect ann.receive() is some((reply, _)) and error_code(reply) == 0
     expect ann.receive() is none and draft_count() == 0

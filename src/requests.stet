@@ -3,7 +3,7 @@ import io
 import net
 import semaphore
 import tasks
-import ./admission { Source }
+import ./admission { Request, Slot, Source }
 import ./capacity
 import ./folder { ProofFolder }
 import ./link { Datagram, Link }
@@ -11,52 +11,48 @@ import ./packet { Packet, Refusal }
 import ./proof_name { AskedName }
 import ./transfer
 
-// Gives each datagram a task of its own, until it's canceled or the socket fails. While the server
-// is full, datagrams wait unread in the socket's queue.
+// Answers requests and runs their uploads, until it's canceled or the socket fails.
+//
+// Datagrams are read even while the server is full. If they were left in the socket's queue, a
+// repeat could be read after its upload had finished, and start another that nobody asked for.
 pub fn serve(socket: net.SocketId, host: Host, proofs: ProofFolder) {
   // That would create a folder that's missing.
   claim never uses folder.open
 
   with folder.Turn = semaphore.Semaphore.new(1) {
-    tasks.workers<Datagram>(
-      max_tasks: capacity.of_this_process(),
-      limits: tasks.request_limits,
-      () => link.receive(socket),
-      datagram => answer(Link { socket, peer: datagram.sender }, datagram.bytes, host, proofs),
+    tasks.cancel_when(
+      () => tasks.workers<Datagram>(
+        limits: tasks.request_limits,
+        () => link.receive(socket),
+        datagram => answer(Link { socket, peer: datagram.sender }, datagram.bytes),
+      ),
+      () => tasks.workers<Slot>(
+        max_tasks: capacity.of_this_process(),
+        limits: tasks.request_limits,
+        admission.next_in_line,
+        slot => run_upload(slot, socket, host, proofs),
+      ),
     )
   }
 }
 
-fn answer(caller: Link, bytes: [u8], host: Host, proofs: ProofFolder) {
-  // Unless revisions are kept, a proof gets the name that its station asked for, cleaned.
-  claim before io.Folder.rename_new(_, _, to, _, _) {
-    proofs.keeps_revisions or asks_to_store_as(bytes, to.bytes)
-  }
-
-  claim before folder.ProofFolder.publish(_, _, name) { asks_to_store_as(bytes, Text(name).bytes) }
-
-  // Repeats are answered after each proof that was stored, and never after a failure.
-  claim after transfer.store_proof returned _ { transfer.linger called }
-  claim before transfer.linger(station, progress) {
-    any transfer.store_proof(from, _, _, _) returned stored {
-      from == station and stored.0 == progress
-    }
-  }
-
-  // The upload belongs to whoever asked for it.
-  claim before transfer.store_proof(station, slot, _, _) {
-    station.peer == caller.peer and any admission.ask(source, _) returned :admitted(given) {
-      is_source_of(source, caller) and given.source == slot.source
-    }
-  }
+fn answer(caller: Link, bytes: [u8]) {
+  // No answer has to wait for a place, or for the disk.
+  claim never uses admission.next_in_line
+  claim never uses files
 
   // A request can end no upload but its own sender's, and starts nothing if it does.
   claim before admission.end_other(source, name) {
     is_source_of(source, caller) and asks_to_write(bytes, name)
   }
 
-  // An upload is listed under the name as it was sent, which is what later requests are held to.
-  claim before admission.ask(_, name) { asks_to_write(bytes, name.sent.bytes) }
+  // An upload belongs to whoever asked for it. It's listed under the name as it was sent, which is
+  // what later requests are held to.
+  claim before admission.ask(source, asked) {
+    is_source_of(source, caller)
+      and asked.peer == caller.peer
+      and asks_to_write(bytes, asked.name.sent.bytes)
+  }
 
   claim before admission.ask { admission.end_other returned false }
   claim if packet.parse(bytes) is :write_request(_, _) { admission.end_other called }
@@ -71,14 +67,42 @@ fn answer(caller: Link, bytes: [u8], host: Host, proofs: ProofFolder) {
   name = requested_name(request) catch refusal { return caller.refuse(refusal) }
   if has_ended_upload { return caller.refuse(:port_in_use) }
 
-  slot = match take admission.ask(source, name) {
-    :admitted(slot) => slot
-    :too_many => return caller.refuse(:busy)
+  match admission.ask(source, Request { peer: caller.peer, name }) {
+    :admitted => {}
+    :too_many => caller.refuse(:busy)
 
-    // The upload's next reminder answers it. Acknowledging block 0 here could have a station that
-    // has restarted send a new drawing into the middle of the old one.
-    :repeat => return
+    // The upload answers it, once it has a place or with its next reminder. Acknowledging block 0
+    // here could have a station that has restarted send a new drawing into the middle of the old
+    // one.
+    :repeat => {}
   }
+}
+
+// Holds one of the server's places until it returns.
+fn run_upload(slot: Slot, server_socket: net.SocketId, host: Host, proofs: ProofFolder) {
+  // Unless revisions are kept, a proof gets the name that its station asked for, cleaned.
+  claim before io.Folder.rename_new(_, _, to, _, _) {
+    proofs.keeps_revisions or to.bytes == proof_name.cleaning_of(slot.request.name.sent.bytes)
+  }
+
+  claim before folder.ProofFolder.publish(_, _, name) {
+    Text(name).bytes == proof_name.cleaning_of(slot.request.name.sent.bytes)
+  }
+
+  // Repeats are answered after each proof that was stored, and never after a failure.
+  claim after transfer.store_proof returned _ { transfer.linger called }
+  claim before transfer.linger(station, progress) {
+    any transfer.store_proof(from, _, _, _) returned stored {
+      from == station and stored.0 == progress
+    }
+  }
+
+  // The upload belongs to whoever asked for it.
+  claim before transfer.store_proof(station, given, _, _) {
+    station.peer == slot.request.peer and given.source == slot.source
+  }
+
+  caller = Link { socket: server_socket, peer: slot.request.peer }
 
   // Each upload gets a port of its own, which is its transfer ID.
   socket = net.listen_udp(host, 0) catch e {
@@ -87,7 +111,7 @@ fn answer(caller: Link, bytes: [u8], host: Host, proofs: ProofFolder) {
   }
 
   station = Link { ..caller, socket: socket.id() }
-  progress = transfer.run(station, slot, proofs, name) else return
+  progress = transfer.run(station, slot, proofs, slot.request.name) else return
   transfer.linger(station, progress)
 }
 
@@ -103,13 +127,6 @@ spec fn is_source_of(source: Source, caller: Link) -> Bool {
 spec fn asks_to_write(bytes: [u8], name: [u8]) -> Bool {
   end = 2 + name.size
   end < bytes.size and bytes[0] == 0 and bytes[1] == 2 and bytes[2..end] == name and bytes[end] == 0
-}
-
-// Whether it's a write request whose name, once it's cleaned, is this one.
-spec fn asks_to_store_as(bytes: [u8], name: [u8]) -> Bool {
-  packet.parse(bytes) is :write_request(sent, _)
-    and asks_to_write(bytes, sent)
-    and name == proof_name.cleaning_of(sent)
 }
 
 fn requested_name(request: Packet) -> AskedName fails Refusal {
