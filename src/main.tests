@@ -6,6 +6,7 @@ import server/scenarios {
   start, udp_connect_to, wait,
 }
 import unix
+import ./curl { Burst }
 import ./stations {
   QuickStation, ack, ask, begin, block, error, error_code, full, is_accepted_within, receive, send,
   try_begin, upload, write_request,
@@ -111,6 +112,37 @@ test "whichever blocks or acknowledgments are lost once, a station is told that 
     }
 
     expect read_file("proofs/sign.svg") == "{full("a")}{full("b")}c"
+  })
+}
+
+// What `(for i in $(seq count); do head -c 4096 /dev/zero; sleep pause; done; …)` writes.
+fn slow_export(count: Size, pause: Duration, last_size: Size) -> List<Burst> {
+  List.filled_by(count + 1, i => {
+    Burst { pause: if i == 0 { 0s } else { pause }, size: if i < count { 4096 } else { last_size } }
+  })
+}
+
+test "curl's proof lands, though the export that's piped in pauses" {
+  (bursts, options, size) = each<(List<Burst>, curl.Options, Int)>(
+    (slow_export(1, 15s, last_size: 4096), :max_time_30, 8192),
+    (slow_export(60, 3s, last_size: 4), :usual, 245_764),
+    (slow_export(5, 25s, last_size: 4), :usual, 20_484),
+  )
+  with_server(() => {
+    expect curl.upload("sign.pdf", bursts, options)
+    expect read_file_bytes("proofs/sign.pdf") is some(proof)
+      and proof.size == size
+      and proof == curl.piped_bytes(bursts)
+  })
+}
+
+test "ten lost datagrams cost curl under 30 seconds" {
+  with_server(() => {
+    bursts = [Burst { pause: 0s, size: 511_900 }]
+    since = checkpoint()
+    expect curl.upload("sign.pdf", bursts, lost: List.filled_by(10, i => 101 * (i + 1)))
+    expect checkpoint().at - since.at < 30_000
+    expect read_file_bytes("proofs/sign.pdf") == curl.piped_bytes(bursts)
   })
 }
 
