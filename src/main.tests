@@ -146,6 +146,43 @@ test "ten lost datagrams cost curl under 30 seconds" {
   })
 }
 
+type Seconds = Int where 0 <= it <= 30
+
+// An upload of 16 full blocks has more datagrams than this before its final block.
+type Place = Int where 1 <= it <= 34
+
+test "however curl's export pauses, and whichever two datagrams are lost, its proof lands" (
+  pauses: [Seconds; 8],
+  lost: [Place; 2],
+) {
+  bursts = pauses.map(pause => Burst { pause: 1s * pause, size: 1024 })
+  with_server(() => {
+    expect curl.upload("sign.pdf", bursts, lost: lost)
+    expect read_file_bytes("proofs/sign.pdf") == curl.piped_bytes(bursts)
+  })
+}
+
+// Each share is of the time that's left.
+type Tenths = Int where 0 <= it <= 9
+
+test "pauses that fit into curl's --max-time don't cost it its proof" (
+  shares: [Tenths; 4],
+  is_hurried: Bool,
+) {
+  options: curl.Options = if is_hurried { :max_time_15 } else { :max_time_30 }
+  var left = options.max_time - 1s, bursts = List<Burst>()
+  for share in shares {
+    pause = left * share / 10
+    bursts.push(Burst { pause, size: 1024 })
+    left -= pause
+  }
+
+  with_server(() => {
+    expect curl.upload("sign.pdf", bursts, options)
+    expect read_file_bytes("proofs/sign.pdf") == curl.piped_bytes(bursts)
+  })
+}
+
 test "a repeated request doesn't start a second upload" {
   with_server(() => {
     port = begin("ann", "sign.svg")
@@ -460,8 +497,6 @@ test "at a full server, a request for another name ends its port's wait or uploa
     expect folder_holds(List.filled_by(13, i => ("{i}.svg", Text("x"))))
   })
 }
-
-type Seconds = Int where 0 <= it <= 30
 
 // When a station starts, and how often it repeats a request that gets no answer.
 data Habits { delay: Seconds, retry: RetrySeconds }
