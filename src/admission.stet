@@ -15,7 +15,7 @@ const max_waiting = 1024
 const upload_admitted = tasks.Notify.new()
 const upload_ended = tasks.Notify.new()
 
-shared port Unfinished = Uploads { admit, start_next, end_other, has, release }
+shared port Unfinished = Uploads { admit, start_next, end_other, has, take_repeat, release }
 
 default Unfinished = Uploads {}
 
@@ -40,7 +40,12 @@ pub SlotEnded is Shown {
 
 // An upload is unfinished from its request on, so the same rules cover it while it waits for a
 // place. The ids give the order of the requests.
-data Upload { id: Int, request: Request, is_waiting: Bool }
+data Upload {
+  id: Int,
+  request: Request,
+  is_waiting: Bool,
+  has_repeat: Bool = false,  // its request has come again since it started, and is owed an answer
+}
 
 // A port carries one upload at a time.
 type Uploads { by_source: Map<Source, Upload> = Map(), next_id: Int = 0 }
@@ -91,6 +96,9 @@ pub fn Slot.check(self) fails SlotEnded {
 // This is woken when a request ends the upload.
 pub fn Slot.end_notice(self) -> tasks.Notify { upload_ended.derive(@id) }
 
+// Whether the station has repeated its request since the upload started, or this was last called.
+pub fn Slot.take_repeated_request(self) -> Bool { Unfinished.take_repeat(@source, @id) }
+
 // Frees the port for its next upload. Returns false if this one had ended already.
 pub fn Slot.release(self) -> Bool { Unfinished.release(@source, @id) }
 
@@ -109,9 +117,11 @@ fn Uploads.admit(edit self, source: Source, request: Request) -> Admission {
         < 128
       and (old @by_source).count((_, upload) => upload.is_waiting) < 1024)
 
-  // It goes to the end of the line, and a repeat adds nothing.
+  // It goes to the end of the line. A repeat starts nothing, and adds nothing to one that waits.
   claim if result is :admitted {
     @by_source.get(source) == Upload { id: old @next_id, request, is_waiting: true }
+  } else if (old @by_source).get(source) is some(was) and not was.is_waiting {
+    @by_source.get(source) == Upload { ..was, has_repeat: true }
   } else {
     @by_source.get(source) == (old @by_source).get(source)
   }
@@ -120,7 +130,11 @@ fn Uploads.admit(edit self, source: Source, request: Request) -> Admission {
     other == source or @by_source.get(other) == (old @by_source).get(other)
   }
 
-  if @by_source.has(source) { return :repeat }
+  if edit @by_source.get(source) is some(upload) {
+    if not upload.is_waiting { upload.has_repeat = true }
+    return :repeat
+  }
+
   from_address = @by_source.count((other, _) => other.endpoint.address == source.endpoint.address)
   waiting = @by_source.count((_, upload) => upload.is_waiting)
   if from_address >= max_uploads_per_address or waiting >= max_waiting { return :too_many }
@@ -138,10 +152,11 @@ fn Uploads.start_next(edit self) -> Slot? {
 
   // A place goes to a request that's waiting, which then waits no more.
   claim if result is some(slot) {
-    (old @by_source).get(slot.source)
-        == Upload { id: slot.id, request: slot.request, is_waiting: true }
-      and @by_source.get(slot.source)
-        == Upload { id: slot.id, request: slot.request, is_waiting: false }
+    (old @by_source).get(slot.source) is some(was)
+      and was.is_waiting
+      and was.id == slot.id
+      and was.request == slot.request
+      and @by_source.get(slot.source) == Upload { ..was, is_waiting: false }
   }
 
   claim every other: Source {
@@ -177,6 +192,14 @@ fn Uploads.end_other(edit self, source: Source, name: [u8]) -> Bool {
   upload_ended.derive(upload.id).wake_all()
   _ = @by_source.swap_remove(source)
   true
+}
+
+fn Uploads.take_repeat(edit self, source: Source, id: Int) -> Bool {
+  // This ends no upload.
+  claim every other: Source { @by_source.has(other) == (old @by_source).has(other) }
+
+  edit upload = @by_source.get(source) else return false
+  upload.id == id and replace(edit upload.has_repeat, false)
 }
 
 fn Uploads.release(edit self, source: Source, id: Int) -> Bool {

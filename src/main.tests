@@ -385,16 +385,15 @@ test "a full server has requests wait, and serves them in order as uploads end" 
   })
 }
 
-test "a place comes free 90 seconds after a proof or 30 after silence, and a slow upload goes on" {
+test "a place comes free 90 seconds after a proof or a silence, and a slow upload goes on" {
   with_room_for_three(() => {
     expect upload("finished", "finished.svg", "OPEN")
-    wait(60s)
     for station in ["abandoned", "slow"] { _ = begin(station, "{station}.svg") }
     for station in ["di", "ed"] {
       expect ask(station, write_request("{station}.svg")).is_empty()
     }
 
-    expect not is_accepted_within("di", 28s)
+    expect not is_accepted_within("di", 88s)
     expect send("finished", block(1, "OPEN")) == ack(1)
     expect send_after_reminders("slow", block(1, full("a")), stored: 0) == ack(1)
 
@@ -633,7 +632,7 @@ test "whatever a stranger sends to either port, an upload goes on" (
     expect send("ann", block(2, "b")) == ack(2)
     expect read_file("proofs/sign.svg") == "{full("a")}b"
 
-    wait(31s)
+    wait(91s)
     expect io.list_names("proofs") == [".incoming", "sign.svg"] and draft_count() == 0
   })
 }
@@ -719,25 +718,54 @@ test "an error or another protocol's datagram gets no answer" {
   })
 }
 
-test "a silent station is reminded every 2 seconds, and its upload is dropped after 30" {
+test "a silent station is reminded twice, 2 seconds apart, and its upload is dropped after 90" {
   with_server(() => {
     _ = begin("ann", "sign.svg")
     expect receive("ann", 3s) == ack(0)
     expect send("ann", block(1, full("a"))) == ack(1)
 
     since = checkpoint()
-    for _ in 0..14 { expect receive("ann", 3s) == ack(1) }
-    expect error_code(receive("ann", 3s)) == 0
-    expect 29_500 <= checkpoint().at - since.at <= 30_500
+    for _ in 0..2 { expect receive("ann", 3s) == ack(1) }
+    expect 3500 <= checkpoint().at - since.at <= 4500
+    expect error_code(receive("ann", 100s)) == 0
+    expect 89_500 <= checkpoint().at - since.at <= 90_500
     expect draft_count() == 0
     expect upload("ann", "sign.svg", "OPEN")
+  })
+}
+
+test "each repeat is acknowledged, and takes the place of a reminder" {
+  repeats = each(1, 2, 10)
+  with_server(() => {
+    _ = begin("ann", "sign.svg")
+    for _ in 0..=repeats { expect send("ann", block(1, full("a"))) == ack(1) }
+    if repeats == 1 { expect receive("ann", 3s) == ack(1) }
+    expect receive("ann", 60s).is_empty() and send("ann", block(1, full("a"))) == ack(1)
+  })
+}
+
+test "curl's proof lands, though a block and both reminders are lost" {
+  with_server(() => {
+    bursts = [Burst { pause: 0s, size: 1000 }]
+    expect curl.upload("sign.pdf", bursts, lost: [3, 4, 5])
+    expect read_file_bytes("proofs/sign.pdf") == curl.piped_bytes(bursts)
+  })
+}
+
+test "a repeated request gets one answer, even after the reminders have stopped" {
+  with_server(() => {
+    _ = begin("ann", "sign.svg")
+    for _ in 0..2 { expect receive("ann", 3s) == ack(0) }
+    expect receive("ann", 10s).is_empty() and ask("ann", write_request("sign.svg")).is_empty()
+    expect is_accepted_within("ann", 2s) and receive("ann", 10s).is_empty()
+    expect send("ann", block(1, "OPEN")) == ack(1)
   })
 }
 
 test "repeats and strangers don't keep an upload alive" {
   with_server(() => {
     udp_connect_to("bo", begin("ann", "sign.svg"))
-    for _ in 0..31 {
+    for _ in 0..91 {
       _ = send("ann", block(1, full("a")))
       _ = send("bo", block(2, full("b")))
       wait(1s)
@@ -747,12 +775,12 @@ test "repeats and strangers don't keep an upload alive" {
   })
 }
 
-test "a slow station has 30 seconds for each block" {
+test "a slow station has 90 seconds for each block" {
   with_server(() => {
     _ = begin("ann", "sign.svg")
     for stored, body in [full("a"), full("b"), "c"] {
-      for _ in 0..14 { expect receive("ann", 3s) == ack(u16(stored)) }
-      wait(1s)
+      for _ in 0..2 { expect receive("ann", 3s) == ack(u16(stored)) }
+      expect receive("ann", 85s).is_empty()
       expect send("ann", block(u16(stored + 1), body)) == ack(u16(stored + 1))
     }
 
@@ -1245,7 +1273,7 @@ test "an abandoned upload uses up no number, and nor does a restart change the n
     _ = begin("bo", "a.svg")
     expect send("bo", block(1, full("b"))) == ack(1)
     expect upload("ann", "a.svg", "B")
-    wait(31s)
+    wait(91s)
 
     start([])
     expect upload("ann", "a.svg", "C")

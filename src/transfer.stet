@@ -8,8 +8,9 @@ import ./packet { Refusal }
 import ./progress { Progress }
 import ./proof_name { AskedName, ProofName }
 
-// How long a station has to send each new block.
-const patience = 30s
+// How long a station has to send each new block. If the reminders are lost, it has to repeat one by
+// itself, and curl waits 73 seconds for that.
+const patience = 90s
 
 // How long a station has to repeat its final block. No reminder prompts it, and curl waits 73
 // seconds. A reminder would also reach stations that have gone on to their next upload.
@@ -17,6 +18,17 @@ const linger_time = 90s
 
 // How long to wait for a new block before acknowledging the last one again.
 const reminder_interval = 2s
+
+// No reminder is sent once this many acknowledgments have gone out since the last new block.
+//
+// The server can't tell a pause from a loss. After a pause, curl answers each reminder with a copy
+// of its block, which has to be acknowledged, and so the copies go round until the upload ends. It
+// may give up at the fourth. Counting those acknowledgments too keeps later pauses from adding
+// more.
+const enough_acknowledgments = 3
+
+// What a datagram was to an upload.
+type Heard = new_block(List<u8>) | repeat | stray
 
 // The station sent an error, which mustn't be answered.
 data StationGaveUp {}
@@ -152,12 +164,19 @@ fn next_block(station: Link, slot: Slot, progress: Progress) -> List<u8> {
   }
 
   deadline = Clock.monotonic() + patience
+  var acknowledgments = 1
   loop {
-    body = tasks.limit_waits(reminder_interval, () => wait_for_block(station, slot, progress))
+    body = tasks.limit_waits(reminder_interval, () => {
+      wait_for_block(station, slot, progress, edit acknowledgments)
+    })
+
     if body is some(bytes) { return bytes }
     if tasks.is_canceled() { fail Refusal.stopping }
     if Clock.monotonic() >= deadline { fail Refusal.timed_out }
-    station.acknowledge(progress.blocks)
+    if slot.take_repeated_request() or acknowledgments < enough_acknowledgments {
+      station.acknowledge(progress.blocks)
+      acknowledgments += 1
+    }
   }
 }
 
@@ -185,8 +204,13 @@ pub fn linger(station: Link, progress: Progress) {
   })
 }
 
-// Returns none if the wait is interrupted.
-fn wait_for_block(station: Link, slot: Slot, progress: Progress) -> List<u8>? {
+// Returns none if the wait is interrupted. It counts the repeats that it acknowledges.
+fn wait_for_block(
+  station: Link,
+  slot: Slot,
+  progress: Progress,
+  edit acknowledgments: Int,
+) -> List<u8>? {
   // Each datagram is handled as it came.
   claim before handle(from, so_far, datagram) {
     from == station
@@ -199,7 +223,11 @@ fn wait_for_block(station: Link, slot: Slot, progress: Progress) -> List<u8>? {
   claim after link.receive returned :ok(_) { handle called or Slot.check failed _ }
 
   while receive_unless_ended(station, slot) is :ok(datagram) {
-    if handle(station, progress, datagram) is some(body) { return body }
+    match take handle(station, progress, datagram) {
+      :new_block(body) => return body
+      :repeat => acknowledgments += 1
+      :stray => {}
+    }
   }
 
   none
@@ -215,7 +243,7 @@ fn receive_unless_ended(station: Link, slot: Slot) -> tasks.Next<Datagram> {
 }
 
 // Returns what a new block holds, and deals with any other datagram.
-fn handle(station: Link, progress: Progress, datagram: Datagram) -> List<u8>? {
+fn handle(station: Link, progress: Progress, datagram: Datagram) -> Heard {
   // A repeat is acknowledged again, even after the final block, and nothing else is.
   claim every number in 1..=progress.blocks {
     if is_block(datagram, station, number) { Link.acknowledge(station, number) called }
@@ -226,20 +254,23 @@ fn handle(station: Link, progress: Progress, datagram: Datagram) -> List<u8>? {
   }
 
   // A stranger can't add to an upload, or end it.
-  claim if datagram.sender != station.peer { succeeds and result is none }
+  claim if datagram.sender != station.peer { succeeds and result is :stray }
 
   received = packet.parse(datagram.bytes)
   if datagram.sender != station.peer {
     stranger = Link { ..station, peer: datagram.sender }
     if received.deserves_answer() { stranger.refuse(:unknown_sender) }
-    return none
+    return :stray
   }
 
   match received {
     :block(number, body) => match progress.judge(number, body.size) {
-      :new => return body
-      :repeat => station.acknowledge(number)
-      :stray => {}
+      :new => :new_block(body)
+      :repeat => {
+        station.acknowledge(number)
+        :repeat
+      }
+      :stray => :stray
       :too_large => fail Refusal.too_large
     }
     :error => fail StationGaveUp {}
@@ -247,8 +278,6 @@ fn handle(station: Link, progress: Progress, datagram: Datagram) -> List<u8>? {
       fail Refusal.illegal_packet
     }
   }
-
-  none
 }
 
 fn refusal_for(error: io.Error) -> Refusal {
