@@ -867,6 +867,26 @@ test "while the folder is moved away, requests are refused, and it comes back as
   })
 }
 
+fn group_of(path: Path) -> Int? { file_details.metadata(path, follow: false)?.group }
+
+const reviewers = 4321
+
+test "a proof gets the group that the folder passes on, from the moment that it does" {
+  with_server(() => {
+    expect upload("ann", "a.svg", "A")
+    (own_group, mode) = (group_of("proofs/a.svg"), mode_of("proofs/a.svg"))
+
+    file_details.chown("proofs", none, reviewers)
+    file_details.chmod("proofs", 0o2770)
+    expect upload("ann", "b.svg", "B")
+    expect group_of("proofs/b.svg") == reviewers and mode_of("proofs/b.svg") == mode
+    expect group_of("proofs/a.svg") == own_group and mode_of("proofs/.incoming") == 0o700
+
+    file_details.chmod("proofs", 0o770)
+    expect upload("ann", "c.svg", "C") and group_of("proofs/c.svg") == own_group
+  })
+}
+
 const shop_options = ["--listen", "127.0.0.1:8090", "--folder", "shop/proofs"]
 
 test "only a start creates the folder above, and uploads go on once somebody has made both" {
