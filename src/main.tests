@@ -887,6 +887,43 @@ test "a proof gets the group that the folder passes on, from the moment that it 
   })
 }
 
+type Group = Int where 0 <= it <= 2
+type Upkeep = regroup(Group, passes_it_on: Bool) | remove_subfolder | restart
+
+fn regroup(group: Group, passes_it_on: Bool) {
+  file_details.chown("proofs", none, group)
+  file_details.chmod("proofs", if passes_it_on { 0o2770 } else { 0o770 })
+}
+
+test "whatever is done to the folder, a proof gets the group and mode of a file made at its start" (
+  rounds: [[Upkeep; 2]; 4],
+  during: (Group, Bool),
+) {
+  with_or_without_revisions(() => {
+    var made = List<(Int?, Int?)>()
+    for i, round in rounds {
+      for upkeep in round {
+        match upkeep {
+          :regroup(group, passes_it_on) => regroup(group, passes_it_on)
+          :remove_subfolder => io.remove_tree("proofs/.incoming")
+          :restart => start([])
+        }
+      }
+
+      _ = io.Folder.open_to_edit("proofs").create_new("by-hand-{i}", replacing: none)
+      made.push((group_of("proofs/by-hand-{i}"), mode_of("proofs/by-hand-{i}")))
+      _ = begin("ann", "{i}.svg")
+      expect mode_of("proofs/.incoming") is some(0o700 | 0o2700)
+      regroup(during.0, during.1)
+      expect send("ann", block(1, "OPEN")) == ack(1)
+    }
+
+    for i, expected in made {
+      expect (group_of("proofs/{i}.svg"), mode_of("proofs/{i}.svg")) == expected
+    }
+  })
+}
+
 const shop_options = ["--listen", "127.0.0.1:8090", "--folder", "shop/proofs"]
 
 test "only a start creates the folder above, and uploads go on once somebody has made both" {
