@@ -47,6 +47,7 @@ None.
 - A shutdown drops running uploads with error 0, and doesn't answer the requests that wait.
 - A start creates the folder if it's missing, and removes the drafts that a crash left.
 - While the folder is missing, or a file has its name, a request that would start an upload gets error 0. That and the log say that the folder is missing.
+- A draft gets its proof's group when it's created, and `.incoming` keeps it private. That's the folder's group if the folder has the set-group-ID bit, and otherwise the server's, or whichever the disk gives if `.incoming` lacks the bit too. Nothing else is taken from the folder, so a default ACL that's added to it has to be added to `.incoming` as well.
 - A draft is a regular file in `.incoming` that's named by a UUID. Anything else there is left alone.
 - If another program changes, replaces or removes a draft, its upload gets error 0 at its final block.
 - If `.incoming` is a symbolic link, the server doesn't start. If it becomes one later, uploads get error 0 until it's removed. The same goes for one that another user may have put there. One that's removed is made again.

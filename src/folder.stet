@@ -113,9 +113,15 @@ pub fn ProofFolder.has(self, name: ProofName) -> Bool fails io.Error {
   io.exists("{@root}/{Text(name)}")
 }
 
-pub fn ProofFolder.new_draft(self) -> Draft fails io.Error | FolderMissing {
+// The name is only for the log.
+pub fn ProofFolder.new_draft(self, name: ProofName) -> Draft fails io.Error | FolderMissing {
   claim before io.Folder.create_new(opened, path, _, _, _) {
     is_draft_path(path) and was_opened_at(opened, @root)
+  }
+
+  // No older file has its group changed.
+  claim before give_group(changed, _) {
+    any io.Folder.create_new returned created { created.name == changed.name }
   }
 
   // Dropping the draft removes the file that was created for it, and no other.
@@ -137,8 +143,31 @@ pub fn ProofFolder.new_draft(self) -> Draft fails io.Error | FolderMissing {
 
   id = uuid.v4(Random.bytes(16))
   file = folder.create_new(draft_path(id), replacing: none)
-  Draft { root: @root, id, file }
+  draft = Draft { root: @root, id, file }
+  give_group(draft.file, folder) catch e {
+    Log.line("couldn't give {Text(name)} the group of a new file in the folder: {e}")
+  }
+
+  draft
 }
+
+// Gives a draft the group that it would have got directly in the folder. The subfolder can't be
+// relied on for that, since it passes on whatever the folder did when it was made.
+fn give_group(draft: io.File, folder: io.Folder) fails io.Error {
+  outer = file_details.metadata_of(folder)
+  inner = file_details.metadata_in(folder, drafts) else fail folder.error(drafts, :missing)
+
+  // The disk has chosen as it would in the folder, and some don't choose the server's group.
+  if not passes_on_group(outer) and not passes_on_group(inner) { return }
+
+  group = if passes_on_group(outer) { outer.group } else { Process.group() }
+  if file_details.metadata_of(draft).group != group {
+    file_details.set_metadata(draft, group: group)
+  }
+}
+
+// Whether it has the set-group-ID bit.
+fn passes_on_group(folder: unix.Metadata) -> Bool { (folder.mode & 0o2000) != 0 }
 
 // Each call has to go on from where the last one ended.
 pub fn Draft.write(edit self, at: Size, bytes: [u8]) fails io.Error {

@@ -9,7 +9,7 @@ const old_draft = "316f7b39-bfe7-4597-8c83-9d94c390cf82"
 fn sign() -> ProofName { ProofName.read("sign.svg") else panic("it's a plain name") }
 
 fn draft_of(folder: ProofFolder, text: Str) -> Draft {
-  var draft = folder.new_draft()
+  var draft = folder.new_draft(sign())
   draft.write(0, text)
   draft
 }
@@ -87,7 +87,7 @@ test "a link that's put there during an upload isn't followed" {
   file_details.make_symlink("sub", "proofs/.incoming")
 
   expect folder.publish(draft, sign()) fails io.Error { reason: :link, .. }
-  expect folder.new_draft() fails io.Error { reason: :link, .. }
+  expect folder.new_draft(sign()) fails io.Error { reason: :link, .. }
   expect io.list_names("proofs/sub") == [name] and not folder.has(sign())
 }
 
@@ -115,7 +115,7 @@ test "nothing is made while the folder is missing, even if something else has it
   }
 
   names = io.list_names(".")
-  expect folder.new_draft() fails FolderMissing {}
+  expect folder.new_draft(sign()) fails FolderMissing {}
   expect io.list_names(".") == names
 }
 
@@ -146,9 +146,9 @@ test "a running server refuses another user's subfolder just when a start would"
   }
 
   if would_start {
-    _ = folder.new_draft()
+    _ = folder.new_draft(sign())
   } else {
-    expect folder.new_draft() fails io.Error { reason: :denied, .. }
+    expect folder.new_draft(sign()) fails io.Error { reason: :denied, .. }
   }
 }
 
@@ -253,4 +253,24 @@ test "a draft that was changed to match the latest revision isn't taken for a re
   draft = draft_of(folder, "SHUT")
   io.open_to_write("proofs/.incoming/{draft.id}").write_at(0, "OPEN")
   expect folder.publish(draft, sign()) fails io.Error { reason: :changed, .. }
+}
+
+test "a disk that chooses its own group is left to it, unless the folder passes one on" {
+  Fs.group = 100
+  folder = open("proofs")
+  _ = folder.publish(draft_of(folder, "OPEN"), sign())
+  expect file_details.metadata("proofs/sign.svg", follow: false)?.group == 100
+  expect FileControl.chown_in never called
+}
+
+test "a proof is stored even if the system refuses its group, and the log says so" {
+  folder = open("proofs")
+  file_details.chown("proofs", none, 4321)
+  file_details.chmod("proofs", 0o2770)
+  FileControl.chown_in.answer_next(:failed(:denied))
+  _ = folder.publish(draft_of(folder, "OPEN"), sign())
+  expect io.read_text("proofs/sign.svg") == "OPEN"
+  expect file_details.metadata("proofs/sign.svg", follow: false)?.group == 0
+  expect Log.line.calls.map(call => "{call.args.s}") is [line]
+    and line.contains("couldn't give sign.svg the group")
 }

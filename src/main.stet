@@ -3,6 +3,7 @@
 // A TFTP server that receives a sign shop's proof drawings.
 
 import cli
+import file_details
 import io
 import net
 import serving
@@ -26,6 +27,7 @@ claim never uses files except [
   io.Folder.lock,
   io.Folder.open_to_edit,
   io.Folder.create_new,
+  file_details.set_metadata,
   io.File.write_at,
   io.File.sync,
   io.Folder.rename_new,
@@ -34,6 +36,8 @@ claim never uses files except [
 ]
 
 // These are the only ways to the folder, so the claims on them cover the whole server.
+claim never uses file_details.set_metadata except [folder.give_group]
+claim never uses folder.give_group except [folder.ProofFolder.new_draft]
 claim never uses io.File.write_at except [folder.Draft.write]
 claim never uses folder.Draft.write except [transfer.store_proof]
 claim never uses io.Folder.rename_new except [folder.ProofFolder.publish]

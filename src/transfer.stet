@@ -123,7 +123,7 @@ fn store_proof(
   // This only saves the station's time. What keeps a proof from being replaced is `publish`.
   if not proofs.keeps_revisions and proofs.has(name) { fail Refusal.name_taken }
 
-  var draft = proofs.new_draft()
+  var draft = proofs.new_draft(name)
   var progress = Progress {}
   while not progress.is_complete {
     slot.check()
