@@ -1569,6 +1569,30 @@ test "a resend or a correction is refused if the folder was replaced by a copy d
   })
 }
 
+// A call on the file doesn't return meanwhile, as when another program has a lease on it.
+fn hold_up(name: Str) { set_disk_fault(:stalled("proofs/{name}")) }
+
+test "while an upload waits for the latest revision's file, other stations are acknowledged" {
+  contents = each("B", "A")
+  with_revisions(() => {
+    expect upload("ann", "lease.svg", "A")
+    _ = begin("bo", "other.svg")
+    hold_up("lease.svg")
+    expect send_drawing("ann", "lease.svg", contents).is_empty()
+
+    wait(400ms)
+    expect send("bo", block(1, full("b"))) == ack(1) and try_begin("cy", "new.svg") is not none
+    expect send("cy", error(0)).is_empty() and receive("ann", 5s).is_empty()
+
+    set_disk_fault(:ok)
+    expect receive("ann", 1s) == ack(1)
+    expect send_after_reminders("bo", block(2, ""), stored: 1) == ack(2)
+    var files: List<(Text, Text)> = [("lease.svg", "A"), ("other.svg", full("b"))]
+    if contents == "B" { files.push(("lease-rev2.svg", "B")) }
+    expect folder_holds(files)
+  })
+}
+
 fn with_or_without_revisions(scene: fn()) {
   if each(false, true) { with_revisions(scene) } else { with_server(scene) }
 }
