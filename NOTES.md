@@ -61,6 +61,7 @@ None.
   2. If the latest is a regular file with the same bytes, it's a resend. It's acknowledged, nothing new appears, and the file keeps its modification time. A link isn't followed, and a file that can't be read or synced counts as different.
   3. It's stored with the latest's number plus one, so gaps are never filled. If that would pass 999, the final block gets error 6. Otherwise, if the name would pass 255 bytes, it gets error 2. Neither leaves anything behind.
 - Uploads that finish together are decided one after another, and none is refused because of the race. If another program takes the chosen name first, the upload is decided afresh.
+- While an upload waits for the latest revision's file, new requests and blocks other than final ones are acknowledged at once. A file that can't be opened within a minute counts as different.
 - An abandoned upload uses up no number, and a repeated final block makes no revision.
 - On a disk that ignores case, a name that differs from a taken one only in case gets error 6 at its final block.
 - With 20,000 files in the folder, a small upload takes under a second.

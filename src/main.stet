@@ -14,6 +14,7 @@ import ./folder
 import ./link
 import ./proof_name
 import ./requests
+import ./resend
 import ./transfer
 
 // Nothing here can replace a file, since only new ones are opened for writing, and a rename refuses
@@ -43,6 +44,9 @@ claim never uses folder.Draft.write except [transfer.store_proof]
 claim never uses io.Folder.rename_new except [folder.ProofFolder.publish]
 claim never uses folder.ProofFolder.publish except [transfer.store_proof]
 claim never uses io.Folder.remove except [folder.discard]
+
+// Another program's lease can hold up opening a proof, and this lets other uploads go on meanwhile.
+claim never uses io.Folder.open except [resend.is_kept_as]
 
 // These can bring back the shared folder, or one above it, so only the start may call them.
 claim never uses io.make_folders except [folder.open]

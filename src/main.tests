@@ -1593,6 +1593,22 @@ test "while an upload waits for the latest revision's file, other stations are a
   })
 }
 
+test "a shutdown doesn't wait for the latest revision's file, and its station is told" {
+  with_revisions(() => {
+    expect upload("ann", "lease.svg", "A")
+    hold_up("lease.svg")
+    expect send_drawing("ann", "lease.svg", "B").is_empty()
+
+    since = checkpoint()
+    send_sigterm()
+    expect since.exit_codes() == [0] and checkpoint().at - since.at < 1000
+    expect error_code(receive("ann", 1s)) == 0
+
+    set_disk_fault(:ok)
+    expect folder_holds([("lease.svg", "A")])
+  })
+}
+
 fn with_or_without_revisions(scene: fn()) {
   if each(false, true) { with_revisions(scene) } else { with_server(scene) }
 }

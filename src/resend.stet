@@ -1,4 +1,5 @@
 // Tells a resend from a correction.
+import cores
 import io
 
 const chunk_size = 65_536
@@ -18,7 +19,8 @@ pub fn is_kept_as(folder: io.Folder, name: Str, draft: io.File) -> Bool fails io
     }
   }
 
-  {
+  // Opening a file blocks for as long as another program holds a lease on it, as file servers do.
+  cores.without_blocking(() => {
     file = folder.open(name)
     file.fail_if_changed(() => {
       if not has_same_bytes(file, draft) { return false }
@@ -27,9 +29,13 @@ pub fn is_kept_as(folder: io.Folder, name: Str, draft: io.File) -> Bool fails io
       file.sync()
       true
     })
-  } catch error {
+  }) catch e {
     // Neither a shutdown nor a fault of the draft says anything about the file.
-    if error.reason == :canceled or error.path == draft.name { fail error }
+    match e {
+      cores.Interrupted(_) => fail folder.error(name, :canceled)
+      io.Error(error) => if error.reason == :canceled or error.path == draft.name { fail error }
+    }
+
     false
   }
 }

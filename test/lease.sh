@@ -71,6 +71,6 @@ kill $server
 wait $server
 kill $holder
 if wait $correction; then exit 1; fi
-grep -q "lease.svg.*shutting down" log
+grep -q "dropped lease.svg.*it was stopped" log
 [ ! -e proofs/lease-rev3.svg ]
 [ -z "$(ls -A proofs/.incoming)" ]
