@@ -1644,6 +1644,23 @@ test "a name gets error 2 if it isn't allowed, either as it was sent or once it'
   })
 }
 
+test "a name that's refused is told why" {
+  (name, reason) = each<(List<u8>, Text)>(
+    (concat(["caf", [0xE9], ".svg"]), "must be UTF-8"),
+    ("x".repeat(256).into_bytes(), "255 bytes"),
+    (copy "a\tb.svg".bytes, "control character"),
+    (copy "   ".bytes, "blank"),
+    (copy "jobs/a.svg".bytes, "folder"),
+    (copy ".a".bytes, "leading dot"),
+  )
+  with_server(() => {
+    refusal = ask("ann", write_request(name))
+    expect error_code(refusal) == 2 and refusal.contains(reason) and folder_holds([])
+    expect refusal.contains("folder") == (reason == "folder")
+    expect upload("ann", "café.svg", "OPEN") and folder_holds([("café.svg", "OPEN")])
+  })
+}
+
 test "it's the cleaned name that's taken, and the log gives the one that was sent" {
   with_server(() => {
     since = checkpoint()
