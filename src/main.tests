@@ -1661,6 +1661,51 @@ test "a name that's refused is told why" {
   })
 }
 
+// Each piece that spoils a name wherever it stands has the words for what's wrong with it.
+table OddPiece | text: Str    | reason: Str {
+  nothing      | ""           | ""
+  space        | " "          | ""
+  dot          | "."          | ""
+  letter       | "é"          | ""
+  long_run     | ""           | ""
+  not_utf8     | ""           | "UTF-8"
+  slash        | "/"          | "folder"
+  backslash    | "\\"         | "folder"
+  tab          | "\t"         | "control character"
+  next_line    | "\u{85}"     | "control character"
+  separator    | "\u{2028}"   | "line or paragraph separator"
+  direction    | "\u{202E}"   | "direction"
+  private_use  | "\u{10FE80}" | "private-use"
+}
+
+fn OddPiece.bytes(self) -> List<u8> {
+  match self {
+    :long_run => List.filled(127, u8('x'))
+    :not_utf8 => [0xE9]
+    else => copy @text.bytes
+  }
+}
+
+test "a name is refused just when something is wrong with it, and only for what is" (
+  names: [[OddPiece; 4]; 8],
+) {
+  reasons = OddPiece.all.map(piece => piece.reason) + ["255 bytes", "blank", "leading dot"]
+  with_server(() => {
+    for i, pieces in names {
+      name = pieces.flat_map(piece => piece.bytes())
+      var faults = pieces.map(piece => piece.reason).filter(reason => reason != "")
+      if name.size > 255 { faults.push("255 bytes") }
+      if name.all(byte => byte == ' ') { faults.push("blank") }
+      if name.trim_start_chars(" ").starts_with(".") { faults.push("leading dot") }
+
+      reply = ask("station-{i}", write_request(name))
+      given = reasons.filter(reason => reason != "" and reply.contains(reason))
+      expect if faults.is_empty() { reply == ack(0) } else { error_code(reply) == 2 }
+      expect given.is_empty() == faults.is_empty() and given.all(reason => faults.has(reason))
+    }
+  })
+}
+
 test "it's the cleaned name that's taken, and the log gives the one that was sent" {
   with_server(() => {
     since = checkpoint()
