@@ -24,7 +24,12 @@ None.
 18. A station that sees each upload to its end never has a drawing stored under another's name because it had to wait.
 
 ## Other rules
-- A name is 1 to 255 bytes of UTF-8, with no slash, backslash, leading dot, control character or change of text direction. Any other gets error 2. That goes for the name as it was sent, and again once it's cleaned, so a name of only spaces gets error 2, and so does a space followed by `.a`.
+- A name is 1 to 255 bytes of UTF-8, with no leading dot and none of the characters below. That goes for the name as it was sent, and again once it's cleaned, so a name of only spaces is refused, and so is a space followed by `.a`. The refusal is error 2, and its message gives one reason that's true of the name.
+  - The slash and the backslash.
+  - The control characters U+0000 to U+001F and U+007F to U+009F.
+  - The line and paragraph separators, U+2028 and U+2029.
+  - The marks of text direction U+061C, U+200E, U+200F, U+202A to U+202E and U+2066 to U+2069.
+  - The private-use characters U+10FE80 to U+10FEFF.
 - Cleaning turns each of rule 16's seven characters into one `_`, and drops the spaces at the start and any run of spaces and dots at the end. Only byte 32 counts as a space. It's the cleaned name that's looked for in the folder, and stored.
 - Files that are already in the folder keep their names, which are compared as they stand. So an old `a:b.svg` doesn't take the name `a_b.svg`, and is no revision of it.
 - The log gives a name as it was sent. It says `received NAME from ADDRESS`, and adds ` as OTHER` if the proof landed under a different name, or `, same as LATEST` for a resend.

@@ -5,7 +5,7 @@ fn source(host: u32, port: Int) -> Source {
 }
 
 fn sign() -> Request {
-  name = AskedName.read("sign.svg") else panic("it's a plain name")
+  name = AskedName.read("sign.svg") catch _ { panic("it's a plain name") }
   Request { peer: fake_sender([0, 0, 0, 1], 5000), name }
 }
 

@@ -1,4 +1,5 @@
 // The names that a proof may have.
+import ./packet { Refusal }
 
 const max_name_size = 255  // File systems allow no more.
 
@@ -9,15 +10,25 @@ const space_or_dot = ascii_set(" .")
 // One name, directly inside the folder, that Windows can open.
 pub type ProofName = distinct Text where is_allowed(it) and is_clean(it)
 
+fn is_allowed(name: Str) -> Bool { fault_of(name) is none }
+
 // A leading dot is refused because it hides a file, which also keeps out `.`, `..` and the server's
 // own files. A backslash separates folders for those who open the share from Windows.
-fn is_allowed(name: Str) -> Bool {
-  1 <= name.size <= max_name_size
-    and not name.starts_with(".")
-    and not name.has('/')
-    and not name.has('\\')
-    and not name.has(0)
-    and not name.chars.any(char => char.is_unsafe_to_print())
+fn fault_of(name: Str) -> Refusal? {
+  if name.bytes.all(byte => byte == ' ') { return :name_blank }
+  if name.size > max_name_size { return :name_too_long }
+  if name.has('/') or name.has('\\') { return :name_has_folder }
+  if name.starts_with(".") { return :name_has_dot }
+  if name.has(0) { return :name_has_control }
+  fault_of_unsafe(try name.chars.first_where(char => char.is_unsafe_to_print()))
+}
+
+// The last of these are what Stet puts in a file's name for bytes that aren't UTF-8.
+table fault_of_unsafe(char: Char) -> Refusal {
+  '\u{0}'..='\u{9F}'          => :name_has_control
+  '\u{2028}'..='\u{2029}'     => :name_has_separator
+  '\u{10FE80}'..='\u{10FEFF}' => :name_has_escape
+  else                        => :name_has_direction
 }
 
 fn is_clean(name: Str) -> Bool {
@@ -62,17 +73,18 @@ pub fn ProofName.read(bytes: [u8]) -> ProofName? {
 pub type AskedName { pub readonly sent: Text, pub readonly cleaned: ProofName }
   claim Text(@cleaned).bytes == cleaning_of(@sent.bytes)
 
-// A name has to be allowed as it was sent, and again once it's cleaned, since that can leave it
-// empty or with a leading dot.
-pub fn AskedName.read(bytes: [u8]) -> AskedName? {
-  claim if result is some(name) { name.sent.bytes == bytes and is_allowed(name.sent) }
+// A name has to be allowed as it was sent, and again once it's cleaned.
+pub fn AskedName.read(bytes: [u8]) -> AskedName fails Refusal {
+  claim if succeeds { result.sent.bytes == bytes and is_allowed(result.sent) }
 
   // A name that needs no cleaning is accepted as it is.
-  claim if ProofName.read(bytes) is some(plain) { result is some(name) and name.cleaned == plain }
+  claim if ProofName.read(bytes) is some(plain) { succeeds and result.cleaned == plain }
 
-  sent = try bytes.utf8()
-  if not is_allowed(sent) { return none }
-  AskedName { sent, cleaned: try ProofName.read(clean(bytes)) }
+  sent = bytes.utf8() else fail :name_not_utf8
+  if fault_of(sent) is some(fault) { fail fault }
+
+  // Cleaning can only spoil a name whose spaces are followed by a dot.
+  AskedName { sent, cleaned: ProofName.read(clean(bytes)) else fail :name_gets_dot }
 }
 
 fn clean(name: [u8]) -> List<u8> {

@@ -12,7 +12,10 @@ test "a name that's hidden, misleading or too long is refused" {
   expect ProofName.read(['a', 0xff]) is none
 }
 
-fn cleaned_name(sent: [u8]) -> Text? { Text((try AskedName.read(sent)).cleaned) }
+fn cleaned_name(sent: [u8]) -> Text? {
+  name = AskedName.read(sent) catch _ { return none }
+  Text(name.cleaned)
+}
 
 test cleaned_name {
   `fascia 48"x24".pdf`  => "fascia 48_x24_.pdf"
@@ -65,5 +68,22 @@ test "of the printable ASCII characters, just the seven are replaced" {
   for byte in u8(' ')..='~' {
     name = "a{Char(byte)}b"
     expect cleaned_name(name) == if byte is '/' | '\\' { none } else { cleaned_by_model(name) }
+  }
+}
+
+// The characters that NOTES.md lists.
+table listed_fault(code: Int) -> Refusal? {
+  0..=0x1F or 0x7F..=0x9F => :name_has_control
+  0x2F or 0x5C            => :name_has_folder
+  0x2028..=0x2029         => :name_has_separator
+  0x61C or 0x200E..=0x200F or 0x202A..=0x202E or 0x2066..=0x2069 => :name_has_direction
+  0x10FE80..=0x10FEFF     => :name_has_escape
+  else                    => none
+}
+
+test "just the listed characters are refused, each for its own reason" {
+  for code in 0..=0x10FFFF {
+    char = Char.of(u32(code)) else continue
+    expect fault_of("a{char}") == listed_fault(code)
   }
 }

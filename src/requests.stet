@@ -133,7 +133,7 @@ fn requested_name(request: Packet) -> AskedName fails Refusal {
   match request {
     :write_request(name, mode) => {
       if not mode.equals_no_case_ascii("octet") { fail :not_octet }
-      AskedName.read(name) else fail :bad_name
+      AskedName.read(name)
     }
     :read_request => fail :download
     :block(_, _) | :ack => fail :unknown_sender

@@ -100,7 +100,7 @@ pub fn Revision.next_name(self) -> ProofName fails Refusal {
   number = Number.of(@number + 1) else fail :no_number_left
 
   // The rest of the name was allowed and clean, so only its size can be wrong.
-  ProofName.read(Revision { ..self, number }.name()) else fail :name_too_long
+  ProofName.read(Revision { ..self, number }.name()) else fail :next_name_too_long
 }
 
 // Stored under its next name, a drawing is the same proof's new latest revision.

@@ -66,7 +66,7 @@ test "numbers end at 999, and otherwise names end at 255 bytes" {
 
   stem = "x".repeat(246)
   expect name_for("{stem}.svg", ["{stem}-rev8.svg"]).size == 255
-  expect name_for("{stem}.svg", ["{stem}-rev9.svg"]) fails :name_too_long
+  expect name_for("{stem}.svg", ["{stem}-rev9.svg"]) fails :next_name_too_long
 
   longest = "{"x".repeat(244)}-rev999.svg"
   expect name_for(longest, [longest]) fails :no_number_left
