@@ -19,9 +19,9 @@ pub fn is_kept_as(folder: io.Folder, name: Str, draft: io.File) -> Bool fails io
     }
   }
 
-  // Opening a file blocks for as long as another program holds a lease on it, as file servers do.
-  cores.without_blocking(() => {
-    file = folder.open(name)
+  {
+    // This blocks for as long as another program holds a lease on the file, as file servers do.
+    file = cores.without_blocking(() => folder.open(name))
     file.fail_if_changed(() => {
       if not has_same_bytes(file, draft) { return false }
 
@@ -29,7 +29,7 @@ pub fn is_kept_as(folder: io.Folder, name: Str, draft: io.File) -> Bool fails io
       file.sync()
       true
     })
-  }) catch e {
+  } catch e {
     // Neither a shutdown nor a fault of the draft says anything about the file.
     match e {
       cores.Interrupted(_) => fail folder.error(name, :canceled)
