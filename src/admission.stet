@@ -196,7 +196,7 @@ fn Uploads.end_other(edit self, source: Source, name: [u8]) -> Bool {
 
 fn Uploads.take_repeat(edit self, source: Source, id: Int) -> Bool {
   // This ends no upload.
-  claim every other: Source { @by_source.has(other) == (old @by_source).has(other) }
+  claim every other: Source { @by_source.get(other)?.id == (old @by_source).get(other)?.id }
 
   edit upload = @by_source.get(source) else return false
   upload.id == id and replace(edit upload.has_repeat, false)

@@ -154,6 +154,12 @@ pub fn ProofFolder.new_draft(self, name: ProofName) -> Draft fails io.Error | Fo
 // Gives a draft the group that it would have got directly in the folder. The subfolder can't be
 // relied on for that, since it passes on whatever the folder did when it was made.
 fn give_group(draft: io.File, folder: io.Folder) fails io.Error {
+  // Nothing changes but the draft's group.
+  claim file_details.set_metadata<io.Folder> never called
+  claim before file_details.set_metadata<io.File>(file, path, mode, _, _, user, _) {
+    file.name == draft.name and path == "" and mode is none and user is none
+  }
+
   outer = file_details.metadata_of(folder)
   inner = file_details.metadata_in(folder, drafts) else fail folder.error(drafts, :missing)
 
