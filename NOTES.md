@@ -38,7 +38,7 @@ None.
 - A block from another address or port gets error 5, as does one sent to the server's own port. Block 0, or one that's ahead of its turn, is ignored.
 - An error from the station ends its upload. So does any other packet of its own that isn't a block of at most 512 bytes, which gets error 4.
 - Nobody gets an answer to an error, and a sender with no upload gets none to a datagram that isn't TFTP.
-- Only a new block starts the 90 seconds again, and the count of acknowledgments that limits reminders.
+- Only a new block starts the 90 seconds and the two reminders again.
 - A repeated request for a running upload starts nothing. It's answered by a reminder within 2 seconds, even if they had stopped.
 - A port carries one upload at a time. A write request for another name, from the address and port of an unfinished upload, ends that upload: its draft is removed and it sends nothing more. But if its final block has already come, its proof may still be stored and acknowledged.
 - That request starts nothing. It gets one error 0, which says to send the proof again, or error 2 or 4 if its name or mode is bad. The port's next request is served as usual.

@@ -136,6 +136,14 @@ test "curl's proof lands, though the export that's piped in pauses" {
   })
 }
 
+test "curl's proof lands after two pauses that each make it repeat its block" {
+  with_server(() => {
+    bursts = [Burst { pause: 7s, size: 1024 }, Burst { pause: 6300ms, size: 1024 }]
+    expect curl.upload("sign.pdf", bursts, :max_time_15)
+    expect read_file_bytes("proofs/sign.pdf") == curl.piped_bytes(bursts)
+  })
+}
+
 test "ten lost datagrams cost curl under 30 seconds" {
   with_server(() => {
     bursts = [Burst { pause: 0s, size: 511_900 }]
@@ -718,15 +726,17 @@ test "an error or another protocol's datagram gets no answer" {
   })
 }
 
-test "a silent station is reminded twice, 2 seconds apart, and its upload is dropped after 90" {
+test "a silent station is reminded after 2 seconds and 16, and its upload is dropped after 90" {
   with_server(() => {
     _ = begin("ann", "sign.svg")
     expect receive("ann", 3s) == ack(0)
     expect send("ann", block(1, full("a"))) == ack(1)
 
     since = checkpoint()
-    for _ in 0..2 { expect receive("ann", 3s) == ack(1) }
-    expect 3500 <= checkpoint().at - since.at <= 4500
+    for due in [2000, 16_000] {
+      expect receive("ann", 20s) == ack(1) and (checkpoint().at - since.at - due).abs() <= 500
+    }
+
     expect error_code(receive("ann", 100s)) == 0
     expect 89_500 <= checkpoint().at - since.at <= 90_500
     expect draft_count() == 0
@@ -739,7 +749,10 @@ test "each repeat is acknowledged, and takes the place of a reminder" {
   with_server(() => {
     _ = begin("ann", "sign.svg")
     for _ in 0..=repeats { expect send("ann", block(1, full("a"))) == ack(1) }
-    if repeats == 1 { expect receive("ann", 3s) == ack(1) }
+    if repeats == 1 {
+      expect receive("ann", 15s).is_empty() and receive("ann", 2s) == ack(1)
+    }
+
     expect receive("ann", 60s).is_empty() and send("ann", block(1, full("a"))) == ack(1)
   })
 }
@@ -755,7 +768,7 @@ test "curl's proof lands, though a block and both reminders are lost" {
 test "a repeated request gets one answer, even after the reminders have stopped" {
   with_server(() => {
     _ = begin("ann", "sign.svg")
-    for _ in 0..2 { expect receive("ann", 3s) == ack(0) }
+    for _ in 0..2 { expect receive("ann", 15s) == ack(0) }
     expect receive("ann", 10s).is_empty() and ask("ann", write_request("sign.svg")).is_empty()
     expect is_accepted_within("ann", 2s) and receive("ann", 10s).is_empty()
     expect send("ann", block(1, "OPEN")) == ack(1)
@@ -779,8 +792,8 @@ test "a slow station has 90 seconds for each block" {
   with_server(() => {
     _ = begin("ann", "sign.svg")
     for stored, body in [full("a"), full("b"), "c"] {
-      for _ in 0..2 { expect receive("ann", 3s) == ack(u16(stored)) }
-      expect receive("ann", 85s).is_empty()
+      for _ in 0..2 { expect receive("ann", 15s) == ack(u16(stored)) }
+      expect receive("ann", 73s).is_empty()
       expect send("ann", block(u16(stored + 1), body)) == ack(u16(stored + 1))
     }
 

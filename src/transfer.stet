@@ -16,16 +16,17 @@ const patience = 90s
 // seconds. A reminder would also reach stations that have gone on to their next upload.
 const linger_time = 90s
 
-// How long to wait for a new block before acknowledging the last one again.
-const reminder_interval = 2s
-
-// No reminder is sent once this many acknowledgments have gone out since the last new block.
+// How long after a new block its second acknowledgment is due as a reminder, and its third and
+// last.
 //
 // The server can't tell a pause from a loss. After a pause, curl answers each reminder with a copy
-// of its block, which has to be acknowledged, and so the copies go round until the upload ends. It
-// may give up at the fourth. Counting those acknowledgments too keeps later pauses from adding
-// more.
-const enough_acknowledgments = 3
+// of its block, which has to be acknowledged, and so the copies go round until the upload ends.
+// Those acknowledgments count too, so later pauses add no more. curl allows about one copy for each
+// 5 seconds of its --max-time, and adds one itself after a pause that long, so the last comes late.
+const reminder_delays = [2s, 16s]
+
+// How often an upload that waits for a block checks whether a reminder is due.
+const check_interval = 2s
 
 // What a datagram was to an upload.
 type Heard = new_block(List<u8>) | repeat | stray
@@ -163,17 +164,19 @@ fn next_block(station: Link, slot: Slot, progress: Progress) -> List<u8> {
     }
   }
 
-  deadline = Clock.monotonic() + patience
+  started = Clock.monotonic()
   var acknowledgments = 1
   loop {
-    body = tasks.limit_waits(reminder_interval, () => {
+    body = tasks.limit_waits(check_interval, () => {
       wait_for_block(station, slot, progress, edit acknowledgments)
     })
 
     if body is some(bytes) { return bytes }
     if tasks.is_canceled() { fail Refusal.stopping }
-    if Clock.monotonic() >= deadline { fail Refusal.timed_out }
-    if slot.take_repeated_request() or acknowledgments < enough_acknowledgments {
+    waited = Clock.monotonic() - started
+    if waited >= patience { fail Refusal.timed_out }
+    is_due = reminder_delays.get(acknowledgments - 1) is some(delay) and waited >= delay
+    if slot.take_repeated_request() or is_due {
       station.acknowledge(progress.blocks)
       acknowledgments += 1
     }
