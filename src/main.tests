@@ -5,20 +5,18 @@ import server/scenarios {
   checkpoint, power_loss, read_file, read_file_bytes, remove_file, send_sigterm, set_disk_fault,
   start, udp_connect_to, wait,
 }
-import unix
-import ./curl { Burst }
-import ./stations {
-  QuickStation, ack, ask, begin, block, error, error_code, full, is_accepted_within, receive, send,
-  try_begin, upload, write_request,
+import ./scenes/helpers/curl { Burst, RetrySeconds, Seconds }
+import ./scenes/helpers/shop {
+  draft_count, files_for_three, folder_holds, hold_up, keeps_out_second_server, mode_of,
+  stops_at_once, with_server,
+}
+import ./scenes/helpers/stations {
+  Length, drawing, finish_together, send_after_reminders, send_drawing, QuickStation, ack, ask,
+  begin, block, error, error_code, full, is_accepted_within, receive, send, try_begin, upload,
+  write_request,
 }
 
 with scenarios
-
-const server_options = ["--listen", "127.0.0.1:8090", "--folder", "proofs"]
-
-fn with_server(scene: fn()) { scenarios.run(main, settings: server_options, scene) }
-
-fn draft_count() -> Int { io.list_names("proofs/.incoming").size }
 
 test "a proof arrives unchanged, whatever the size of its final block" {
   with_server(() => {
@@ -82,18 +80,14 @@ test "a repeated final block is acknowledged again, and changes nothing" {
   })
 }
 
-// With no --max-time, curl 7.88 waits this long before it sends a block again.
-const curl_retry_seconds = 73
-
 test "curl is told that its proof arrived, though the final acknowledgment was lost" {
   with_server(() => {
     expect upload("ann", "sign.svg", "OPEN")
-    wait(1s * curl_retry_seconds)
+    wait(1s * curl.retry_seconds)
     expect send("ann", block(1, "OPEN")) == ack(1)
   })
 }
 
-type RetrySeconds = Int where 1 <= it <= curl_retry_seconds
 type Loss = nothing | block | acknowledgment
 
 // Like curl, the station sends a block again after a silence or an earlier block's acknowledgment.
@@ -154,8 +148,6 @@ test "ten lost datagrams cost curl under 30 seconds" {
   })
 }
 
-type Seconds = Int where 0 <= it <= 30
-
 // An upload of 16 full blocks has more datagrams than this before its final block.
 type Place = Int where 1 <= it <= 34
 
@@ -215,7 +207,7 @@ test "a port's request for another name ends its upload, which stores and sends 
 
     udp_connect_to("ann", port)
     expect send("ann", block(1, "DENTIST")).is_empty() and receive("ann", 5s).is_empty()
-    expect io.list_names("proofs") == [".incoming"] and draft_count() == 0
+    expect folder_holds([])
   })
 }
 
@@ -245,7 +237,7 @@ test "a request with a bad name or mode is refused for that, and still ends its 
 
     udp_connect_to("ann", port)
     expect send("ann", block(1, "DENTIST")).is_empty()
-    expect io.list_names("proofs") == [".incoming"] and draft_count() == 0
+    expect folder_holds([])
   })
 }
 
@@ -323,7 +315,7 @@ test "once a station is told to send again, no block gets into its old upload" {
       expect ann.receive() is none
     })
 
-    expect io.list_names("proofs") == [".incoming"] and draft_count() == 0
+    expect folder_holds([])
   })
 }
 
@@ -355,25 +347,8 @@ test "an address may have 128 uploads at once, and finished ones don't count" {
   })
 }
 
-fn with_open_files(limit: Size, options: [Str], scene: fn()) {
-  scenarios.run(() => {
-    _ = ProcessControl.set_resource_limit(:files, limit, limit)
-    main()
-  }, settings: options, scene)
-}
-
-// With 40 open files, the server holds three uploads.
-fn with_room_for_three(scene: fn()) { with_open_files(40, server_options, scene) }
-
-// Like `send`, but passes over the reminders that have piled up.
-fn send_after_reminders(station: Str, bytes: [u8], stored: u16) -> List<u8> {
-  var reply = send(station, bytes)
-  while reply == ack(stored) { reply = receive(station, 100ms) }
-  reply
-}
-
 test "a full server has requests wait, and serves them in order as uploads end" {
-  with_room_for_three(() => {
+  with_server(open_files: files_for_three, () => {
     for station in ["ann", "bo", "cy"] { _ = begin(station, "{station}.svg") }
     for station in ["di", "ed"] {
       expect ask(station, write_request("{station}.svg")).is_empty()
@@ -394,7 +369,7 @@ test "a full server has requests wait, and serves them in order as uploads end" 
 }
 
 test "a place comes free 90 seconds after a proof or a silence, and a slow upload goes on" {
-  with_room_for_three(() => {
+  with_server(open_files: files_for_three, () => {
     expect upload("finished", "finished.svg", "OPEN")
     for station in ["abandoned", "slow"] { _ = begin(station, "{station}.svg") }
     for station in ["di", "ed"] {
@@ -416,7 +391,7 @@ test "a place comes free 90 seconds after a proof or a silence, and a slow uploa
 }
 
 test "a request that was repeated while it waited starts one upload, and doesn't spoil it" {
-  with_room_for_three(() => {
+  with_server(open_files: files_for_three, () => {
     for station in ["ann", "bo", "cy"] { _ = begin(station, "{station}.svg") }
     for _ in 0..3 { expect ask("di", write_request("di.svg")).is_empty() }
     expect send("ann", error(0)).is_empty() and is_accepted_within("di", 100ms)
@@ -431,7 +406,7 @@ test "a request that was repeated while it waited starts one upload, and doesn't
 }
 
 test "a full server ends a port's upload as soon as it asks for another name, and frees its place" {
-  with_room_for_three(() => {
+  with_server(open_files: files_for_three, () => {
     for station in ["ann", "bo", "cy"] { _ = begin(station, "{station}.svg") }
     expect error_code(ask("ann", write_request("dentist.svg"))) == 0 and draft_count() == 2
 
@@ -441,7 +416,7 @@ test "a full server ends a port's upload as soon as it asks for another name, an
 }
 
 test "a flood of requests is turned away once the line is full, and harms no upload" {
-  with_room_for_three(() => {
+  with_server(open_files: files_for_three, () => {
     for station in ["ann", "bo", "cy"] { _ = begin(station, "{station}.svg") }
     addresses: [Host; 8] = [
       "127.0.1.1", "127.0.1.2", "127.0.1.3", "127.0.1.4", "127.0.1.5", "127.0.1.6", "127.0.1.7",
@@ -466,8 +441,7 @@ test "a flood of requests is turned away once the line is full, and harms no upl
 }
 
 test "a station that keeps its port and waits for a place has each proof under its own name" {
-  options = if each(false, true) { revision_options[..] } else { server_options[..] }
-  with_open_files(64, options, () => {
+  with_server(revisions: each(false, true), open_files: 64, () => {
     var files = List<(Text, Text)>()
     for i in 0..14 {
       expect upload("other-{i}", "other{i}.svg", "x")
@@ -488,7 +462,7 @@ test "a station that keeps its port and waits for a place has each proof under i
 }
 
 test "at a full server, a request for another name ends its port's wait or upload at once" {
-  with_open_files(64, server_options, () => {
+  with_server(open_files: 64, () => {
     for i in 0..13 { expect upload("other-{i}", "{i}.svg", "x") }
     port = begin("ann", "old.svg")
 
@@ -513,7 +487,7 @@ test "however stations wait for places and repeat their requests, each proof has
   habits: [Habits; 2],
   keeps_revisions: Bool,
 ) {
-  with_open_files(40, if keeps_revisions { revision_options } else { server_options }, () => {
+  with_server(revisions: keeps_revisions, open_files: files_for_three, () => {
     var files = List<(Text, Text)>()
     for i, gap in gaps {
       expect upload("other-{i}", "other{i}.svg", "x")
@@ -544,7 +518,7 @@ type Call = asks(Caller, Choice) | gives_up(Caller)
 test "whatever ports ask of a full server, each has one place in line, and they're served in order" (
   calls: [Call; 12],
 ) {
-  with_room_for_three(() => {
+  with_server(open_files: files_for_three, () => {
     for station in ["ed", "flo"] { _ = begin(station, "{station}.svg") }
     stations = [5000, 5001, 5002, 5003].map(port => {
       QuickStation("127.0.0.1", net.Port.of(port) else panic("it's in range"))
@@ -598,13 +572,11 @@ test "whatever ports ask of a full server, each has one place in line, and they'
 }
 
 test "SIGTERM stops a full server at once" {
-  with_room_for_three(() => {
+  with_server(open_files: files_for_three, () => {
     for station in ["ann", "bo", "cy"] { _ = begin(station, "{station}.svg") }
     expect ask("di", write_request("di.svg")).is_empty()
 
-    since = checkpoint()
-    send_sigterm()
-    expect since.exit_codes() == [0] and checkpoint().at - since.at < 1000
+    expect stops_at_once()
     for station in ["ann", "bo", "cy"] { expect error_code(receive(station, 1s)) == 0 }
     expect receive("di", 1s).is_empty() and draft_count() == 0
   })
@@ -690,7 +662,7 @@ test "a block that only partly fits on the disk ends its upload, and leaves noth
 
     // A station that missed the error isn't told that anything arrived.
     expect send("ann", block(2, full("b"))).is_empty()
-    expect io.list_names("proofs") == [".incoming"] and draft_count() == 0
+    expect folder_holds([])
   })
 }
 
@@ -807,9 +779,7 @@ test "SIGTERM stops the server at once, and it tells the stations whose uploads 
     _ = begin("ann", "sign.svg")
     expect send("ann", block(1, full("a"))) == ack(1)
 
-    since = checkpoint()
-    send_sigterm()
-    expect since.exit_codes() == [0] and checkpoint().at - since.at < 1000
+    expect stops_at_once()
     expect error_code(receive("ann", 1s)) == 0 and receive("bo", 1s).is_empty()
     expect draft_count() == 0 and read_file("proofs/done.svg") == "OPEN"
   })
@@ -837,12 +807,6 @@ test "a station whose final block meets a shutdown is told truly whether its pro
   })
 }
 
-// Whether another server that's started on this folder gives way to the running one.
-fn keeps_out_second_server(folder: Str = "proofs") -> Bool {
-  second = scenarios.start_command("--listen 127.0.0.1:8099 --folder {folder}")
-  second.wait_for_exit(1s) == 1 and second.stderr().contains("another server is using")
-}
-
 test "a second server is kept out, however it spells the folder" {
   spelling = each("proofs", "./proofs/", "proofs/../proofs", "alias")
   with_server(() => {
@@ -862,8 +826,6 @@ test "a second server is kept out after somebody removes the drafts' subfolder" 
     expect read_file("proofs/sign.svg") == "OPEN"
   })
 }
-
-fn mode_of(path: Path) -> Int? { file_details.metadata(path, follow: false)?.mode }
 
 test "while the folder is moved away, requests are refused, and it comes back as it was" {
   with_server(() => {
@@ -912,7 +874,7 @@ test "whatever is done to the folder, a proof gets the group and mode of a file 
   rounds: [[Upkeep; 2]; 4],
   during: (Group, Bool),
 ) {
-  with_or_without_revisions(() => {
+  with_server(revisions: each(false, true), () => {
     var made = List<(Int?, Int?)>()
     for i, round in rounds {
       for upkeep in round {
@@ -937,10 +899,8 @@ test "whatever is done to the folder, a proof gets the group and mode of a file 
   })
 }
 
-const shop_options = ["--listen", "127.0.0.1:8090", "--folder", "shop/proofs"]
-
 test "only a start creates the folder above, and uploads go on once somebody has made both" {
-  scenarios.run(main, settings: shop_options, () => {
+  with_server(folder: "shop/proofs", () => {
     expect io.exists("shop/proofs")
     io.remove_tree("shop")
     expect error_code(ask("ann", write_request("a.svg"))) == 0 and not io.exists("shop")
@@ -1012,7 +972,7 @@ test "a folder that's replaced by a copy during an upload doesn't show half a dr
     io.rename("new", "proofs")
 
     expect error_code(send("ann", block(2, "b"))) == 0
-    expect io.list_names("proofs") == [".incoming"] and draft_count() == 0
+    expect folder_holds([])
     expect upload("ann", "sign.svg", "OPEN")
   })
 }
@@ -1033,7 +993,7 @@ test "a backup that's restored over a draft doesn't leave a hole in the drawing"
     overwrite("proofs/.incoming/{name}", full("a"))
 
     expect error_code(send("ann", block(3, "c"))) == 0
-    expect io.list_names("proofs") == [".incoming"] and draft_count() == 0
+    expect folder_holds([])
     expect upload("ann", "sign.svg", "OPEN")
   })
 }
@@ -1127,13 +1087,6 @@ test "whatever is done to the folder between blocks, a proof is whole or its sta
 // A block's number is given by its distance from the next one that the upload needs.
 type Distance = Int where -2 <= it <= 1
 type Step = in_order(Length) | from_station(Distance, Length) | from_stranger(Length)
-
-table Length | size: Size {
-  whole      | 512
-  also_whole | 512
-  one_short  | 511
-  empty      | 0
-}
 
 // There are too few steps for a reminder to fall due among them.
 test "any mix of new, repeated and stray blocks goes as the spec says" (steps: [Step; 12]) {
@@ -1237,8 +1190,6 @@ test "whatever a port asks for and sends, a proof holds only what was sent for i
   })
 }
 
-fn drawing(station: Int) -> Text { "{full("{station}")}{full("x")}{station}" }
-
 test "stations that upload at once get their own proofs, and only one gets a contested name" {
   with_server(() => {
     names = ["a.svg", "b.svg", "same.svg", "same.svg"]
@@ -1273,23 +1224,6 @@ test "whatever fails, a proof is whole or missing, and one that was acknowledged
   })
 }
 
-const revision_options = ["--listen", "127.0.0.1:8090", "--folder", "proofs", "--revisions"]
-
-fn with_revisions(scene: fn()) { scenarios.run(main, settings: revision_options, scene) }
-
-// Whether the folder has just these files, with these contents, and no draft.
-fn folder_holds(files: [(Text, Text)]) -> Bool {
-  io.list_names("proofs").size == files.size + 1
-    and files.all(((name, contents)) => read_file("proofs/{name}") == contents)
-    and draft_count() == 0
-}
-
-// Uploads a drawing of one block, and returns the reply to that block.
-fn send_drawing(station: Str, name: Str, contents: Str) -> List<u8> {
-  _ = begin(station, name)
-  send(station, block(1, contents))
-}
-
 test "with revisions, a correction lands beside the first drawing, under the next number" {
   names: List<(Text, Text)> = [
     ("sign", "sign-rev2"),
@@ -1300,7 +1234,7 @@ test "with revisions, a correction lands beside the first drawing, under the nex
     ("sign-rev9.svg", "sign-rev10.svg"),
     ("sign-rev9-rev4.svg", "sign-rev9-rev5.svg"),
   ]
-  with_revisions(() => {
+  with_server(revisions: true, () => {
     var files = List<(Text, Text)>()
     for (first, second) in names {
       expect upload("ann", first, "A") and upload("ann", first, "B")
@@ -1311,7 +1245,7 @@ test "with revisions, a correction lands beside the first drawing, under the nex
 }
 
 test "a link, a subfolder or a pipe counts as a revision, and is left as it was" {
-  with_revisions(() => {
+  with_server(revisions: true, () => {
     io.save("outside", "X")
     file_details.make_symlink("../outside", "proofs/a.svg")
     io.make_folders("proofs/b.svg")
@@ -1328,7 +1262,7 @@ test "a link, a subfolder or a pipe counts as a revision, and is left as it was"
 }
 
 test "a late copy of a request stores nothing, and its port goes by the name that was asked for" {
-  with_revisions(() => {
+  with_server(revisions: true, () => {
     expect upload("ann", "a.svg", "A")
     expect ask("ann", write_request("a.svg")) == ack(0)
     expect upload("bo", "a.svg", "B")
@@ -1338,7 +1272,7 @@ test "a late copy of a request stores nothing, and its port goes by the name tha
 }
 
 test "an abandoned upload uses up no number, and nor does a restart change the next one" {
-  with_revisions(() => {
+  with_server(revisions: true, () => {
     expect upload("ann", "a.svg", "A")
     _ = begin("bo", "a.svg")
     expect send("bo", block(1, full("b"))) == ack(1)
@@ -1352,7 +1286,7 @@ test "an abandoned upload uses up no number, and nor does a restart change the n
 }
 
 test "only a drawing that differs from the latest revision makes a new one" {
-  with_revisions(() => {
+  with_server(revisions: true, () => {
     since = checkpoint()
     ann = QuickStation("127.0.0.1", 5000)
     for contents in ["BAKREY", "BAKERY", "BAKERY", "BAKREY", ""] {
@@ -1374,14 +1308,14 @@ test "only a drawing that differs from the latest revision makes a new one" {
     ]
 
     // Without the option, a mark means nothing.
-    start(server_options.map(option => Text(option)))
+    start(shop.options(revisions: false))
     expect error_code(ask("bo", write_request("bakery.svg"))) == 6
     expect upload("bo", "bakery-rev9.svg", "") and read_file("proofs/bakery-rev9.svg") == ""
   })
 }
 
 test "revisions that somebody copies in or removes count, and a resend leaves the file as it was" {
-  with_revisions(() => {
+  with_server(revisions: true, () => {
     io.save("proofs/van-rev3.pdf", "plumless")
     copied = io.stat("proofs/van-rev3.pdf")
     wait(5s)
@@ -1399,7 +1333,7 @@ test "revisions that somebody copies in or removes count, and a resend leaves th
 }
 
 test "a proof that has run out of numbers, or of room in its name, can only be resent" {
-  with_revisions(() => {
+  with_server(revisions: true, () => {
     io.save("proofs/z-rev999.svg", "A")
     expect upload("ann", "z.svg", "A")
     expect error_code(send_drawing("ann", "z.svg", "B")) == 6
@@ -1417,19 +1351,8 @@ fn door(number: Int) -> Text {
   if number == 1 { "door.svg" } else { "door-rev{number}.svg" }
 }
 
-// Each station asks for its name, and then they all send their final blocks at once. They take
-// turns, so the last has longer to wait than `send` allows.
-fn finish_together(group: Str, uploads: [(Text, Text)]) -> Bool {
-  for i, (name, _) in uploads { _ = begin("{group}-{i}", name) }
-  replies = tasks.map_index(uploads.size, i => {
-    scenarios.write_bytes("{group}-{i}", block(1, uploads[i].1), 1s).bytes()
-  })
-
-  replies.all(reply => reply == ack(1))
-}
-
 test "stations that finish together get a revision each, or one between them for one drawing" {
-  with_revisions(() => {
+  with_server(revisions: true, () => {
     drawings = List.filled_by(20, i => "drawing {i.zero_pad(2)}")
     expect finish_together("first", drawings.map(contents => (door(1), contents)))
     stored = List.filled_by(20, i => (door(i + 1), read_file("proofs/{door(i + 1)}") else ""))
@@ -1464,7 +1387,7 @@ fn folder_matches(revisions: Map<Int, Text>) -> Bool {
 
 test "uploads that finish together end as they would one after another, however tasks take turns" {
   uploads: List<(Int, Text)> = [(1, "B"), (1, "B"), (each(2, 7), "C")]
-  with_revisions(() => {
+  with_server(revisions: true, () => {
     expect upload("ann", door(1), "A")
     expect simulate(only: [], () => {
       finish_together("station", uploads.map(((asked, contents)) => (door(asked), contents)))
@@ -1494,7 +1417,7 @@ type Drawing = a | b
 type Event = sent(Number, Drawing) | copied_in(Number, Drawing) | latest_removed | power_cut
 
 test "any mix of uploads, copies and removals goes as the ticket says" (events: [Event; 10]) {
-  with_revisions(() => {
+  with_server(revisions: true, () => {
     var revisions = Map<Int, Text>()
     for event in events {
       match event {
@@ -1523,7 +1446,7 @@ test "any mix of uploads, copies and removals goes as the ticket says" (events: 
 }
 
 test "whatever fails, each revision is a whole drawing, and an acknowledged drawing is kept" {
-  with_revisions(() => {
+  with_server(revisions: true, () => {
     expect upload("bo", door(1), "OPEN")
     drawings = [drawing(0), drawing(0), drawing(1)]
     arrived = simulate(() => tasks.map_index(3, i => upload("station-{i}", door(1), drawings[i])))
@@ -1547,7 +1470,7 @@ test "whatever fails, each revision is a whole drawing, and an acknowledged draw
 
 test "stations that wait for their turn at a shutdown are told truly whether their proofs arrived" {
   delay = each(0ms, 150ms, 250ms, 350ms, 450ms)
-  with_revisions(() => {
+  with_server(revisions: true, () => {
     expect upload("bo", door(1), "OPEN")
     for i in 0..3 { _ = begin("{i}", door(1)) }
     set_disk_fault(:slow(100ms), optional: true)
@@ -1571,7 +1494,7 @@ test "stations that wait for their turn at a shutdown are told truly whether the
 
 test "a resend or a correction is refused if the folder was replaced by a copy during its upload" {
   contents = each("OPEN", "SHUT")
-  with_revisions(() => {
+  with_server(revisions: true, () => {
     expect upload("bo", door(1), "OPEN")
     _ = begin("ann", door(1))
     copy_drafts("proofs", "backup")
@@ -1582,12 +1505,9 @@ test "a resend or a correction is refused if the folder was replaced by a copy d
   })
 }
 
-// A call on the file doesn't return meanwhile, as when another program has a lease on it.
-fn hold_up(name: Str) { set_disk_fault(:stalled("proofs/{name}")) }
-
 test "while an upload waits for the latest revision's file, other stations are acknowledged" {
   contents = each("B", "A")
-  with_revisions(() => {
+  with_server(revisions: true, () => {
     expect upload("ann", "lease.svg", "A")
     _ = begin("bo", "other.svg")
     hold_up("lease.svg")
@@ -1607,23 +1527,17 @@ test "while an upload waits for the latest revision's file, other stations are a
 }
 
 test "a shutdown doesn't wait for the latest revision's file, and its station is told" {
-  with_revisions(() => {
+  with_server(revisions: true, () => {
     expect upload("ann", "lease.svg", "A")
     hold_up("lease.svg")
     expect send_drawing("ann", "lease.svg", "B").is_empty()
 
-    since = checkpoint()
-    send_sigterm()
-    expect since.exit_codes() == [0] and checkpoint().at - since.at < 1000
+    expect stops_at_once()
     expect error_code(receive("ann", 1s)) == 0
 
     set_disk_fault(:ok)
     expect folder_holds([("lease.svg", "A")])
   })
-}
-
-fn with_or_without_revisions(scene: fn()) {
-  if each(false, true) { with_revisions(scene) } else { with_server(scene) }
 }
 
 test "a proof lands under a name that Windows can open, and keeps one that it could already" {
@@ -1639,7 +1553,7 @@ test "a proof lands under a name that Windows can open, and keeps one that it co
     ("Café.svg", "Café.svg"),
     ("sign\u{A0}", "sign\u{A0}"),
   ]
-  with_or_without_revisions(() => {
+  with_server(revisions: each(false, true), () => {
     var files = List<(Text, Text)>()
     for i, (sent, stored) in names {
       expect upload("ann", sent, drawing(i))
@@ -1650,7 +1564,7 @@ test "a proof lands under a name that Windows can open, and keeps one that it co
 }
 
 test "a name gets error 2 if it isn't allowed, either as it was sent or once it's cleaned" {
-  with_or_without_revisions(() => {
+  with_server(revisions: each(false, true), () => {
     for name in ["   ", "jobs/a?.svg", ".a?", "{"x".repeat(255)} ", " ..", " .a", " .incoming"] {
       expect error_code(ask("ann", write_request(name))) == 2 and folder_holds([])
     }
@@ -1739,7 +1653,7 @@ test "it's the cleaned name that's taken, and the log gives the one that was sen
 }
 
 test "corrections and resends go by the cleaned name" {
-  with_revisions(() => {
+  with_server(revisions: true, () => {
     since = checkpoint()
     ann = QuickStation("127.0.0.1", 5000)
     for contents in ["A", "B", "B"] { expect ann.deliver(ann.begin("a:b.svg"), 1, contents) }
@@ -1754,7 +1668,7 @@ test "corrections and resends go by the cleaned name" {
 }
 
 test "the mark and the ending are read from the cleaned name" {
-  with_revisions(() => {
+  with_server(revisions: true, () => {
     expect upload("ann", "sign-rev5.svg. ", "A") and upload("ann", "sign.svg.", "B")
     files: List<(Text, Text)> = [("sign-rev5.svg", "A"), ("sign-rev6.svg", "B")]
     expect folder_holds(files)
@@ -1766,7 +1680,7 @@ test "the mark and the ending are read from the cleaned name" {
 
 test "an older file keeps a name that Windows can't open, and doesn't count as the cleaned one" {
   (sent, stored) = each<(Text, Text)>(("a:b.svg", "a_b.svg"), ("a.", "a"), (" a ", "a"))
-  with_or_without_revisions(() => {
+  with_server(revisions: each(false, true), () => {
     io.save("proofs/{sent}", "A")
     older = io.stat("proofs/{sent}")
     wait(5s)
@@ -1778,7 +1692,7 @@ test "an older file keeps a name that Windows can't open, and doesn't count as t
 test "a port's request for another name ends its upload, even if both are cleaned to the same" {
   (first, second) =
     each<(Text, Text)>(("a:b.svg", "a?b.svg"), ("a:b.svg", "a_b.svg"), ("a_b.svg", "a_b.svg "))
-  with_or_without_revisions(() => {
+  with_server(revisions: each(false, true), () => {
     port = begin("ann", first)
     expect ask("ann", write_request(first)).is_empty() and draft_count() == 1
     expect error_code(ask("ann", write_request(second))) == 0
@@ -1803,7 +1717,7 @@ test "of stations whose names are cleaned to the same one, only one gets it" {
 }
 
 test "with revisions, stations whose names are cleaned to the same one get a revision each" {
-  with_revisions(() => {
+  with_server(revisions: true, () => {
     uploads = List.filled_by(3, i => (Text(cleaned_alike[i]), "drawing {i}"))
     expect simulate(only: [], () => finish_together("station", uploads))
 
@@ -1827,7 +1741,7 @@ test "whatever name is sent twice, both drawings are kept under names that Windo
   pieces: [NamePiece; 5],
 ) {
   sent = pieces.map(piece => piece.text).join("")
-  with_revisions(() => {
+  with_server(revisions: true, () => {
     if sent.trim_start().first_bytes(1) is "" | "." {
       expect error_code(ask("ann", write_request(sent))) == 2 and folder_holds([])
       return

@@ -6,9 +6,16 @@ import net
 import server/scenarios { wait }
 import ./stations { QuickStation, ack, block, error_code }
 
+// With no --max-time, curl waits this long before it sends a block again.
+pub const retry_seconds = 73
+
+// How long a generated station waits before it repeats itself, and how long it pauses.
+pub type RetrySeconds = Int where 1 <= it <= retry_seconds
+pub type Seconds = Int where 0 <= it <= 30
+
 // Its limits follow from --max-time.
 pub table Options | max_time: Duration | max_retries: Int | retry: Duration {
-  usual           | forever            | 50               | 73s
+  usual           | forever            | 50               | 1s * retry_seconds
   max_time_30     | 30s                | 6                | 6s
   max_time_15     | 15s                | 3                | 6s
 }

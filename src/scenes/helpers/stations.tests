@@ -27,6 +27,13 @@ pub fn receive(station: Str, limit: Duration) -> List<u8> {
   write_bytes(station, [], limit).bytes()
 }
 
+// Like `send`, but passes over the reminders that have piled up.
+pub fn send_after_reminders(station: Str, bytes: [u8], stored: u16) -> List<u8> {
+  var reply = send(station, bytes)
+  while reply == ack(stored) { reply = receive(station, 100ms) }
+  reply
+}
+
 // Like `send`, to the server's own port.
 pub fn ask(station: Str, bytes: [u8]) -> List<u8> {
   udp_connect_to(station, scenarios.port)
@@ -67,8 +74,36 @@ pub fn upload(station: Str, name: Str, contents: [u8]) -> Bool {
   true
 }
 
+// Uploads a drawing of one block, and returns the reply to that block.
+pub fn send_drawing(station: Str, name: Str, contents: Str) -> List<u8> {
+  _ = begin(station, name)
+  send(station, block(1, contents))
+}
+
+// Each station asks for its name, and then they all send their final blocks at once. They take
+// turns, so the last has longer to wait than `send` allows.
+pub fn finish_together(group: Str, uploads: [(Text, Text)]) -> Bool {
+  for i, (name, _) in uploads { _ = begin("{group}-{i}", name) }
+  replies = tasks.map_index(uploads.size, i => {
+    scenarios.write_bytes("{group}-{i}", block(1, uploads[i].1), 1s).bytes()
+  })
+
+  replies.all(reply => reply == ack(1))
+}
+
 // A block's worth of one letter.
 pub fn full(letter: Str) -> Text { letter.repeat(512) }
+
+// Three blocks that no other station sends.
+pub fn drawing(station: Int) -> Text { "{full("{station}")}{full("x")}{station}" }
+
+// The sizes that a generated block may have. Half of them let the upload go on.
+pub table Length | size: Size {
+  whole          | 512
+  also_whole     | 512
+  one_short      | 511
+  empty          | 0
+}
 
 fn port_of(address: Str) -> net.Port? {
   (_, digits) = address.cut_last(':')
