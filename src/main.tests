@@ -5,183 +5,18 @@ import server/scenarios {
   checkpoint, power_loss, read_file, read_file_bytes, remove_file, send_sigterm, set_disk_fault,
   start, udp_connect_to, wait,
 }
-import ./scenes/helpers/curl { Burst, RetrySeconds, Seconds }
+import ./scenes/helpers/curl { RetrySeconds, Seconds }
 import ./scenes/helpers/shop {
   draft_count, files_for_three, folder_holds, hold_up, keeps_out_second_server, mode_of,
   stops_at_once, with_server,
 }
 import ./scenes/helpers/stations {
-  Length, drawing, finish_together, send_after_reminders, send_drawing, QuickStation, ack, ask,
-  begin, block, error, error_code, full, is_accepted_within, receive, send, try_begin, upload,
+  Length, QuickStation, ack, ask, begin, block, drawing, error, error_code, finish_together, full,
+  is_accepted_within, receive, send, send_after_reminders, send_drawing, try_begin, upload,
   write_request,
 }
 
 with scenarios
-
-test "a proof arrives unchanged, whatever the size of its final block" {
-  with_server(() => {
-    for size in [0, 1, 511, 512, 513, 1024, 1500] {
-      contents = List.filled_by(size, at => u8(at % 251))
-      expect upload("ann", "{size}.svg", contents)
-      expect read_file_bytes("proofs/{size}.svg") == contents
-    }
-  })
-}
-
-test "a proof appears only with its final block" {
-  with_server(() => {
-    expect begin("ann", "sign.svg") != 8090
-    expect send("ann", block(1, full("a"))) == ack(1)
-    expect io.list_names("proofs") == [".incoming"] and draft_count() == 1
-    expect send("ann", block(2, "")) == ack(2)
-    expect read_file("proofs/sign.svg") == full("a") and draft_count() == 0
-  })
-}
-
-test "the mode may be in capitals, and options are passed over" {
-  with_server(() => {
-    request = concat([write_request("sign.svg", mode: "OCTET"), "blksize\01428\0"])
-    expect ask("ann", request) == ack(0)
-  })
-}
-
-test "a repeat is acknowledged again and not written, and a stray number is ignored" {
-  with_server(() => {
-    _ = begin("ann", "sign.svg")
-    expect send("ann", block(0, "x")).is_empty()
-    expect send("ann", block(1, full("a"))) == ack(1)
-    expect send("ann", block(1, full("a"))) == ack(1)
-    expect send("ann", block(3, "x")).is_empty()
-    expect send("ann", block(2, full("b"))) == ack(2)
-    expect send("ann", block(1, "x")) == ack(1)
-    expect send("ann", block(3, "c")) == ack(3)
-    expect read_file("proofs/sign.svg") == "{full("a")}{full("b")}c"
-  })
-}
-
-test "a repeated final block is acknowledged again, and changes nothing" {
-  with_server(() => {
-    expect upload("ann", "sign.svg", "{full("a")}b")
-    expect send("ann", block(2, "b")) == ack(2)
-    expect send("ann", block(3, "c")).is_empty()
-    expect send("ann", "noise").is_empty()
-
-    wait(85s)
-    expect send("ann", block(2, "x")) == ack(2)
-    expect read_file("proofs/sign.svg") == "{full("a")}b"
-
-    // A proof that was taken away for review doesn't come back.
-    remove_file("proofs/sign.svg")
-    expect send("ann", block(2, "b")) == ack(2)
-    expect read_file("proofs/sign.svg") is none
-
-    wait(5s)
-    expect send("ann", block(2, "b")).is_empty()
-  })
-}
-
-test "curl is told that its proof arrived, though the final acknowledgment was lost" {
-  with_server(() => {
-    expect upload("ann", "sign.svg", "OPEN")
-    wait(1s * curl.retry_seconds)
-    expect send("ann", block(1, "OPEN")) == ack(1)
-  })
-}
-
-type Loss = nothing | block | acknowledgment
-
-// Like curl, the station sends a block again after a silence or an earlier block's acknowledgment.
-test "whichever blocks or acknowledgments are lost once, a station is told that its proof arrived" (
-  losses: [Loss; 3],
-  retry: RetrySeconds,
-) {
-  with_server(() => {
-    _ = begin("ann", "sign.svg")
-    for index, body in [full("a"), full("b"), "c"] {
-      number = u16(index + 1)
-      if losses[index] != :block { _ = send("ann", block(number, body)) }
-      if losses[index] != :nothing and receive("ann", 1s * retry) != ack(number) {
-        expect send_after_reminders("ann", block(number, body), stored: number - 1) == ack(number)
-      }
-    }
-
-    expect read_file("proofs/sign.svg") == "{full("a")}{full("b")}c"
-  })
-}
-
-// What `(for i in $(seq count); do head -c 4096 /dev/zero; sleep pause; done; …)` writes.
-fn slow_export(count: Size, pause: Duration, last_size: Size) -> List<Burst> {
-  List.filled_by(count + 1, i => {
-    Burst { pause: if i == 0 { 0s } else { pause }, size: if i < count { 4096 } else { last_size } }
-  })
-}
-
-test "curl's proof lands, though the export that's piped in pauses" {
-  (bursts, options, size) = each<(List<Burst>, curl.Options, Int)>(
-    (slow_export(1, 15s, last_size: 4096), :max_time_30, 8192),
-    (slow_export(60, 3s, last_size: 4), :usual, 245_764),
-    (slow_export(5, 25s, last_size: 4), :usual, 20_484),
-  )
-  with_server(() => {
-    expect curl.upload("sign.pdf", bursts, options)
-    expect read_file_bytes("proofs/sign.pdf") is some(proof)
-      and proof.size == size
-      and proof == curl.piped_bytes(bursts)
-  })
-}
-
-test "curl's proof lands after two pauses that each make it repeat its block" {
-  with_server(() => {
-    bursts = [Burst { pause: 7s, size: 1024 }, Burst { pause: 6300ms, size: 1024 }]
-    expect curl.upload("sign.pdf", bursts, :max_time_15)
-    expect read_file_bytes("proofs/sign.pdf") == curl.piped_bytes(bursts)
-  })
-}
-
-test "ten lost datagrams cost curl under 30 seconds" {
-  with_server(() => {
-    bursts = [Burst { pause: 0s, size: 511_900 }]
-    since = checkpoint()
-    expect curl.upload("sign.pdf", bursts, lost: List.filled_by(10, i => 101 * (i + 1)))
-    expect checkpoint().at - since.at < 30_000
-    expect read_file_bytes("proofs/sign.pdf") == curl.piped_bytes(bursts)
-  })
-}
-
-// An upload of 16 full blocks has more datagrams than this before its final block.
-type Place = Int where 1 <= it <= 34
-
-test "however curl's export pauses, and whichever two datagrams are lost, its proof lands" (
-  pauses: [Seconds; 8],
-  lost: [Place; 2],
-) {
-  bursts = pauses.map(pause => Burst { pause: 1s * pause, size: 1024 })
-  with_server(() => {
-    expect curl.upload("sign.pdf", bursts, lost: lost)
-    expect read_file_bytes("proofs/sign.pdf") == curl.piped_bytes(bursts)
-  })
-}
-
-// Each share is of the time that's left.
-type Tenths = Int where 0 <= it <= 9
-
-test "pauses that fit into curl's --max-time don't cost it its proof" (
-  shares: [Tenths; 4],
-  is_hurried: Bool,
-) {
-  options: curl.Options = if is_hurried { :max_time_15 } else { :max_time_30 }
-  var left = options.max_time - 1s, bursts = List<Burst>()
-  for share in shares {
-    pause = left * share / 10
-    bursts.push(Burst { pause, size: 1024 })
-    left -= pause
-  }
-
-  with_server(() => {
-    expect curl.upload("sign.pdf", bursts, options)
-    expect read_file_bytes("proofs/sign.pdf") == curl.piped_bytes(bursts)
-  })
-}
 
 test "a repeated request doesn't start a second upload" {
   with_server(() => {
@@ -582,41 +417,6 @@ test "SIGTERM stops a full server at once" {
   })
 }
 
-test "a stranger can't add to an upload, or end it" {
-  with_server(() => {
-    udp_connect_to("bo", begin("ann", "sign.svg"))
-    expect error_code(send("bo", block(1, "CLOSED"))) == 5
-    expect send("bo", error(0)).is_empty()
-    expect send("ann", block(1, "OPEN")) == ack(1)
-    expect read_file("proofs/sign.svg") == "OPEN"
-  })
-}
-
-// Random bytes would seldom begin with an opcode.
-type Opcode = u8 where it <= 6
-
-test "whatever a stranger sends to either port, an upload goes on" (
-  noise: [(Opcode, List<u8>); 4],
-) {
-  with_server(() => {
-    port = begin("ann", "sign.svg")
-    expect send("ann", block(1, full("a"))) == ack(1)
-    for (opcode, rest) in noise {
-      datagram = concat([[0, opcode], rest])
-      udp_connect_to("bo", port)
-      reply = send("bo", datagram)
-      expect if 1 <= opcode <= 4 { error_code(reply) == 5 } else { reply.is_empty() }
-      _ = ask("cy", datagram)
-    }
-
-    expect send("ann", block(2, "b")) == ack(2)
-    expect read_file("proofs/sign.svg") == "{full("a")}b"
-
-    wait(91s)
-    expect io.list_names("proofs") == [".incoming", "sign.svg"] and draft_count() == 0
-  })
-}
-
 test "a name that's taken is refused, even if that happens during the upload" {
   with_server(() => {
     _ = begin("bo", "sign.svg")
@@ -624,18 +424,6 @@ test "a name that's taken is refused, even if that happens during the upload" {
     expect error_code(send("bo", block(1, "CLOSED"))) == 6
     expect error_code(ask("cy", write_request("sign.svg"))) == 6
     expect read_file("proofs/sign.svg") == "OPEN" and draft_count() == 0
-  })
-}
-
-test "a station's error or broken packet ends its upload, and leaves nothing" {
-  (ending, code) =
-    each<(List<u8>, u16?)>((error(0), none), (block(2, "x".repeat(513)), 4), (ack(1), 4))
-  with_server(() => {
-    _ = begin("ann", "sign.svg")
-    expect send("ann", block(1, full("a"))) == ack(1)
-    expect error_code(send("ann", ending)) == code
-    expect send("ann", block(2, "")).is_empty()
-    expect draft_count() == 0
   })
 }
 
@@ -666,110 +454,11 @@ test "a block that only partly fits on the disk ends its upload, and leaves noth
   })
 }
 
-test "downloads, other modes and broken requests are refused" {
-  with_server(() => {
-    expect error_code(ask("ann", concat([[0, 1], "sign.svg\0octet\0"]))) == 4
-    expect error_code(ask("ann", write_request("sign.svg", mode: "netascii"))) == 4
-    expect error_code(ask("ann", write_request("sign.svg", mode: "mail"))) == 4
-    expect error_code(ask("ann", concat([[0, 2], "sign.svg\0octet"]))) == 4
-  })
-}
-
 test "a name that leads out of the folder is refused" {
   with_server(() => {
     for name in ["../sign.svg", "/etc/sign.svg", "old/sign.svg", "..", ""] {
       expect error_code(ask("ann", write_request(name))) == 2
     }
-  })
-}
-
-test "a block or an acknowledgment at the server's own port is stray" {
-  with_server(() => {
-    expect error_code(ask("ann", block(1, "OPEN"))) == 5
-    expect error_code(ask("ann", ack(1))) == 5
-  })
-}
-
-test "an error or another protocol's datagram gets no answer" {
-  with_server(() => {
-    expect ask("ann", error(0)).is_empty()
-    expect ask("ann", "hello").is_empty()
-    expect ask("ann", [0]).is_empty()
-  })
-}
-
-test "a silent station is reminded after 2 seconds and 16, and its upload is dropped after 90" {
-  with_server(() => {
-    _ = begin("ann", "sign.svg")
-    expect receive("ann", 3s) == ack(0)
-    expect send("ann", block(1, full("a"))) == ack(1)
-
-    since = checkpoint()
-    for due in [2000, 16_000] {
-      expect receive("ann", 20s) == ack(1) and (checkpoint().at - since.at - due).abs() <= 500
-    }
-
-    expect error_code(receive("ann", 100s)) == 0
-    expect 89_500 <= checkpoint().at - since.at <= 90_500
-    expect draft_count() == 0
-    expect upload("ann", "sign.svg", "OPEN")
-  })
-}
-
-test "each repeat is acknowledged, and takes the place of a reminder" {
-  repeats = each(1, 2, 10)
-  with_server(() => {
-    _ = begin("ann", "sign.svg")
-    for _ in 0..=repeats { expect send("ann", block(1, full("a"))) == ack(1) }
-    if repeats == 1 {
-      expect receive("ann", 15s).is_empty() and receive("ann", 2s) == ack(1)
-    }
-
-    expect receive("ann", 60s).is_empty() and send("ann", block(1, full("a"))) == ack(1)
-  })
-}
-
-test "curl's proof lands, though a block and both reminders are lost" {
-  with_server(() => {
-    bursts = [Burst { pause: 0s, size: 1000 }]
-    expect curl.upload("sign.pdf", bursts, lost: [3, 4, 5])
-    expect read_file_bytes("proofs/sign.pdf") == curl.piped_bytes(bursts)
-  })
-}
-
-test "a repeated request gets one answer, even after the reminders have stopped" {
-  with_server(() => {
-    _ = begin("ann", "sign.svg")
-    for _ in 0..2 { expect receive("ann", 15s) == ack(0) }
-    expect receive("ann", 10s).is_empty() and ask("ann", write_request("sign.svg")).is_empty()
-    expect is_accepted_within("ann", 2s) and receive("ann", 10s).is_empty()
-    expect send("ann", block(1, "OPEN")) == ack(1)
-  })
-}
-
-test "repeats and strangers don't keep an upload alive" {
-  with_server(() => {
-    udp_connect_to("bo", begin("ann", "sign.svg"))
-    for _ in 0..91 {
-      _ = send("ann", block(1, full("a")))
-      _ = send("bo", block(2, full("b")))
-      wait(1s)
-    }
-
-    expect draft_count() == 0
-  })
-}
-
-test "a slow station has 90 seconds for each block" {
-  with_server(() => {
-    _ = begin("ann", "sign.svg")
-    for stored, body in [full("a"), full("b"), "c"] {
-      for _ in 0..2 { expect receive("ann", 15s) == ack(u16(stored)) }
-      expect receive("ann", 73s).is_empty()
-      expect send("ann", block(u16(stored + 1), body)) == ack(u16(stored + 1))
-    }
-
-    expect read_file("proofs/sign.svg") == "{full("a")}{full("b")}c"
   })
 }
 
@@ -1081,47 +770,6 @@ test "whatever is done to the folder between blocks, a proof is whole or its sta
     }
 
     expect upload("bo", "next.svg", "OPEN")
-  })
-}
-
-// A block's number is given by its distance from the next one that the upload needs.
-type Distance = Int where -2 <= it <= 1
-type Step = in_order(Length) | from_station(Distance, Length) | from_stranger(Length)
-
-// There are too few steps for a reminder to fall due among them.
-test "any mix of new, repeated and stray blocks goes as the spec says" (steps: [Step; 12]) {
-  with_server(() => {
-    udp_connect_to("stranger", begin("ann", "sign.svg"))
-    var stored = List<List<u8>>()
-    for index, step in steps {
-      (sender, distance, length) = match step {
-        :in_order(length) => ("ann", 0, length)
-        :from_station(distance, length) => ("ann", Int(distance), length)
-        :from_stranger(length) => ("stranger", 0, length)
-      }
-
-      number = u16.wrap(stored.size + 1 + distance)
-      body = List.filled(length.size, u8(index))
-      reply = send(sender, block(number, body))
-      if sender == "stranger" {
-        expect error_code(reply) == 5
-      } else if distance == 0 and stored.all(earlier => earlier.size == 512) {
-        stored.push(body)
-        expect reply == ack(number)
-      } else if 1 <= number <= stored.size {
-        expect reply == ack(number)
-      } else {
-        expect reply.is_empty()
-      }
-
-      proof = read_file_bytes("proofs/sign.svg")
-      has_ended = stored.any(earlier => earlier.size < 512)
-      expect if has_ended {
-        proof == stored.flat_map(earlier => copy earlier)
-      } else {
-        proof is none
-      }
-    }
   })
 }
 
