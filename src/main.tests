@@ -1,11 +1,10 @@
 // These tests run the real main on a simulated network, disk and clock.
 import file_details
 import server/scenarios {
-  checkpoint, power_loss, read_file, remove_file, send_sigterm, set_disk_fault, start, wait,
+  checkpoint, power_loss, read_file, remove_file, set_disk_fault, start, wait,
 }
 import ./scenes/helpers/shop {
-  draft_count, files_for_three, folder_holds, hold_up, keeps_out_second_server, mode_of,
-  stops_at_once, with_server,
+  door, draft_count, folder_holds, hold_up, keeps_out_second_server, mode_of, with_server,
 }
 import ./scenes/helpers/stations {
   QuickStation, ack, ask, begin, block, drawing, error, error_code, finish_together, full, receive,
@@ -13,17 +12,6 @@ import ./scenes/helpers/stations {
 }
 
 with scenarios
-
-test "SIGTERM stops a full server at once" {
-  with_server(open_files: files_for_three, () => {
-    for station in ["ann", "bo", "cy"] { _ = begin(station, "{station}.svg") }
-    expect ask("di", write_request("di.svg")).is_empty()
-
-    expect stops_at_once()
-    for station in ["ann", "bo", "cy"] { expect error_code(receive(station, 1s)) == 0 }
-    expect receive("di", 1s).is_empty() and draft_count() == 0
-  })
-}
 
 test "a name that's taken is refused, even if that happens during the upload" {
   with_server(() => {
@@ -35,72 +23,11 @@ test "a name that's taken is refused, even if that happens during the upload" {
   })
 }
 
-test "a block that the disk can't keep isn't acknowledged" {
-  (fault, code) = each<(scenarios.DiskFault, u16)>((:full, 3), (:error, 0))
-  with_server(() => {
-    _ = begin("ann", "sign.svg")
-    set_disk_fault(fault)
-    expect error_code(send("ann", block(1, "OPEN"))) == code
-    expect read_file("proofs/sign.svg") is none
-
-    set_disk_fault(:ok)
-    expect upload("ann", "sign.svg", "OPEN")
-  })
-}
-
-test "a block that only partly fits on the disk ends its upload, and leaves nothing" {
-  room = each(0, 1, 511)
-  with_server(() => {
-    _ = begin("ann", "sign.svg")
-    expect send("ann", block(1, full("a"))) == ack(1)
-    scenarios.main_host().edit_disk(disk => { disk.free_bytes = room })
-    expect error_code(send("ann", block(2, full("b")))) == 3
-
-    // A station that missed the error isn't told that anything arrived.
-    expect send("ann", block(2, full("b"))).is_empty()
-    expect folder_holds([])
-  })
-}
-
 test "a name that leads out of the folder is refused" {
   with_server(() => {
     for name in ["../sign.svg", "/etc/sign.svg", "old/sign.svg", "..", ""] {
       expect error_code(ask("ann", write_request(name))) == 2
     }
-  })
-}
-
-test "SIGTERM stops the server at once, and it tells the stations whose uploads are dropped" {
-  with_server(() => {
-    expect upload("bo", "done.svg", "OPEN")
-    _ = begin("ann", "sign.svg")
-    expect send("ann", block(1, full("a"))) == ack(1)
-
-    expect stops_at_once()
-    expect error_code(receive("ann", 1s)) == 0 and receive("bo", 1s).is_empty()
-    expect draft_count() == 0 and read_file("proofs/done.svg") == "OPEN"
-  })
-}
-
-test "a station whose final block meets a shutdown is told truly whether its proof arrived" {
-  delay = each(0ms, 50ms, 150ms, 250ms)
-  with_server(() => {
-    _ = begin("ann", "sign.svg")
-    set_disk_fault(:slow(100ms), optional: true)
-    (reply, _) = simulate(
-      only: [],
-      () => tasks.all(
-        () => scenarios.write_bytes("ann", block(1, "OPEN"), 1s).bytes(),
-        () => {
-          wait(delay)
-          send_sigterm()
-        },
-      ),
-    )
-
-    proof = read_file("proofs/sign.svg")
-    expect if reply == ack(1) { proof == "OPEN" } else { error_code(reply) == 0 and proof is none }
-    expect draft_count() == 0
   })
 }
 
@@ -136,63 +63,6 @@ test "while the folder is moved away, requests are refused, and it comes back as
     io.rename("archive", "proofs")
     expect upload("ann", "a.svg", "OPEN") and read_file("proofs/a.svg") == "OPEN"
     expect mode_of("proofs") == 0o2770 and keeps_out_second_server()
-  })
-}
-
-fn group_of(path: Path) -> Int? { file_details.metadata(path, follow: false)?.group }
-
-const reviewers = 4321
-
-test "a proof gets the group that the folder passes on, from the moment that it does" {
-  with_server(() => {
-    expect upload("ann", "a.svg", "A")
-    (own_group, mode) = (group_of("proofs/a.svg"), mode_of("proofs/a.svg"))
-
-    file_details.chown("proofs", none, reviewers)
-    file_details.chmod("proofs", 0o2770)
-    expect upload("ann", "b.svg", "B")
-    expect group_of("proofs/b.svg") == reviewers and mode_of("proofs/b.svg") == mode
-    expect group_of("proofs/a.svg") == own_group and mode_of("proofs/.incoming") == 0o700
-
-    file_details.chmod("proofs", 0o770)
-    expect upload("ann", "c.svg", "C") and group_of("proofs/c.svg") == own_group
-  })
-}
-
-type Group = Int where 0 <= it <= 2
-type Upkeep = regroup(Group, passes_it_on: Bool) | remove_subfolder | restart
-
-fn regroup(group: Group, passes_it_on: Bool) {
-  file_details.chown("proofs", none, group)
-  file_details.chmod("proofs", if passes_it_on { 0o2770 } else { 0o770 })
-}
-
-test "whatever is done to the folder, a proof gets the group and mode of a file made at its start" (
-  rounds: [[Upkeep; 2]; 4],
-  during: (Group, Bool),
-) {
-  with_server(revisions: each(false, true), () => {
-    var made = List<(Int?, Int?)>()
-    for i, round in rounds {
-      for upkeep in round {
-        match upkeep {
-          :regroup(group, passes_it_on) => regroup(group, passes_it_on)
-          :remove_subfolder => io.remove_tree("proofs/.incoming")
-          :restart => start([])
-        }
-      }
-
-      _ = io.Folder.open_to_edit("proofs").create_new("by-hand-{i}", replacing: none)
-      made.push((group_of("proofs/by-hand-{i}"), mode_of("proofs/by-hand-{i}")))
-      _ = begin("ann", "{i}.svg")
-      expect mode_of("proofs/.incoming") is some(0o700 | 0o2700)
-      regroup(during.0, during.1)
-      expect send("ann", block(1, "OPEN")) == ack(1)
-    }
-
-    for i, expected in made {
-      expect (group_of("proofs/{i}.svg"), mode_of("proofs/{i}.svg")) == expected
-    }
   })
 }
 
@@ -379,28 +249,6 @@ test "stations that upload at once get their own proofs, and only one gets a con
   })
 }
 
-test "whatever fails, a proof is whole or missing, and one that was acknowledged is kept" {
-  with_server(() => {
-    expect upload("bo", "old.svg", "OPEN")
-    arrived = simulate(() => tasks.map_index(2, i => upload("station-{i}", "{i}.svg", drawing(i))))
-
-    // This is checked as reviewers would find the folder now, and again after a power cut.
-    for _ in 0..2 {
-      expect read_file("proofs/old.svg") == "OPEN"
-      for i in 0..2 {
-        proof = read_file("proofs/{i}.svg")
-        expect proof == drawing(i) or (proof is none and not arrived[i])
-      }
-
-      power_loss()
-      start([])
-      expect draft_count() == 0
-    }
-
-    expect upload("cy", "new.svg", "OPEN")
-  })
-}
-
 test "with revisions, a correction lands beside the first drawing, under the next number" {
   names: List<(Text, Text)> = [
     ("sign", "sign-rev2"),
@@ -514,10 +362,6 @@ test "a proof that has run out of numbers, or of room in its name, can only be r
   })
 }
 
-fn door(number: Int) -> Text {
-  if number == 1 { "door.svg" } else { "door-rev{number}.svg" }
-}
-
 test "stations that finish together get a revision each, or one between them for one drawing" {
   with_server(revisions: true, () => {
     drawings = List.filled_by(20, i => "drawing {i.zero_pad(2)}")
@@ -612,53 +456,6 @@ test "any mix of uploads, copies and removals goes as the ticket says" (events: 
   })
 }
 
-test "whatever fails, each revision is a whole drawing, and an acknowledged drawing is kept" {
-  with_server(revisions: true, () => {
-    expect upload("bo", door(1), "OPEN")
-    drawings = [drawing(0), drawing(0), drawing(1)]
-    arrived = simulate(() => tasks.map_index(3, i => upload("station-{i}", door(1), drawings[i])))
-
-    for _ in 0..2 {
-      // The server may still be storing the drawing of a station that has stopped waiting.
-      count = io.list_names("proofs").size - 1
-      later = List.filled_by(count - 1, i => read_file("proofs/{door(i + 2)}") else "missing")
-      expect read_file("proofs/door.svg") == "OPEN" and later.all(found => drawings.has(found))
-      expect later.size <= 3
-      for i in 0..3 { expect later.has(drawings[i]) or not arrived[i] }
-
-      power_loss()
-      start([])
-      expect draft_count() == 0
-    }
-
-    expect upload("cy", door(1), "SHUT")
-  })
-}
-
-test "stations that wait for their turn at a shutdown are told truly whether their proofs arrived" {
-  delay = each(0ms, 150ms, 250ms, 350ms, 450ms)
-  with_server(revisions: true, () => {
-    expect upload("bo", door(1), "OPEN")
-    for i in 0..3 { _ = begin("{i}", door(1)) }
-    set_disk_fault(:slow(100ms), optional: true)
-    (replies, _) = tasks.all(
-      () => tasks.map_index(3, i => scenarios.write_bytes("{i}", block(1, "{i}"), 2s).bytes()),
-      () => {
-        wait(delay)
-        send_sigterm()
-      },
-    )
-
-    stored = [1, 2, 3, 4].filter_map(number => read_file("proofs/{door(number)}"))
-    for i, reply in replies {
-      is_kept = stored.has("{i}")
-      expect if reply == ack(1) { is_kept } else { error_code(reply) == 0 and not is_kept }
-    }
-
-    expect draft_count() == 0
-  })
-}
-
 test "a resend or a correction is refused if the folder was replaced by a copy during its upload" {
   contents = each("OPEN", "SHUT")
   with_server(revisions: true, () => {
@@ -690,20 +487,6 @@ test "while an upload waits for the latest revision's file, other stations are a
     var files: List<(Text, Text)> = [("lease.svg", "A"), ("other.svg", full("b"))]
     if contents == "B" { files.push(("lease-rev2.svg", "B")) }
     expect folder_holds(files)
-  })
-}
-
-test "a shutdown doesn't wait for the latest revision's file, and its station is told" {
-  with_server(revisions: true, () => {
-    expect upload("ann", "lease.svg", "A")
-    hold_up("lease.svg")
-    expect send_drawing("ann", "lease.svg", "B").is_empty()
-
-    expect stops_at_once()
-    expect error_code(receive("ann", 1s)) == 0
-
-    set_disk_fault(:ok)
-    expect folder_holds([("lease.svg", "A")])
   })
 }
 

@@ -57,3 +57,8 @@ pub fn mode_of(path: Path) -> Int? { file_details.metadata(path, follow: false)?
 
 // A call on the file doesn't return meanwhile, as when another program has a lease on it.
 pub fn hold_up(name: Str) { set_disk_fault(:stalled("proofs/{name}")) }
+
+// The name of this revision of door.svg.
+pub fn door(number: Int) -> Text {
+  if number == 1 { "door.svg" } else { "door-rev{number}.svg" }
+}
