@@ -1,10 +1,11 @@
-// These tests run the real main on a simulated network, disk and clock.
+// Corrections and resends, with --revisions.
 import file_details
+import io
 import server/scenarios {
   checkpoint, power_loss, read_file, remove_file, set_disk_fault, start, wait,
 }
-import ./scenes/helpers/shop { door, draft_count, folder_holds, hold_up, with_server }
-import ./scenes/helpers/stations {
+import ./helpers/shop { door, draft_count, folder_holds, hold_up, with_server }
+import ./helpers/stations {
   QuickStation, ack, ask, begin, block, error, error_code, finish_together, full, receive, send,
   send_after_reminders, send_drawing, try_begin, upload, write_request,
 }
@@ -28,37 +29,6 @@ test "with revisions, a correction lands beside the first drawing, under the nex
       files.extend([(first, "A"), (second, "B")])
       expect folder_holds(files)
     }
-  })
-}
-
-test "a link, a subfolder or a pipe counts as a revision, and is left as it was" {
-  with_server(revisions: true, () => {
-    io.save("outside", "X")
-    file_details.make_symlink("../outside", "proofs/a.svg")
-    io.make_folders("proofs/b.svg")
-    file_details.make_pipe("proofs/c.svg", 0o644)
-    for stem in ["a", "b", "c"] {
-      older = io.stat_no_follow("proofs/{stem}.svg")
-      expect upload("ann", "{stem}.svg", "X") and read_file("proofs/{stem}-rev2.svg") == "X"
-      expect io.stat_no_follow("proofs/{stem}-rev2.svg")?.kind == :file
-      expect io.stat_no_follow("proofs/{stem}.svg") == older
-    }
-
-    expect io.list_names("proofs").size == 7 and read_file("outside") == "X" and draft_count() == 0
-  })
-}
-
-test "an abandoned upload uses up no number, and nor does a restart change the next one" {
-  with_server(revisions: true, () => {
-    expect upload("ann", "a.svg", "A")
-    _ = begin("bo", "a.svg")
-    expect send("bo", block(1, full("b"))) == ack(1)
-    expect upload("ann", "a.svg", "B")
-    wait(91s)
-
-    start([])
-    expect upload("ann", "a.svg", "C")
-    expect folder_holds([("a.svg", "A"), ("a-rev2.svg", "B"), ("a-rev3.svg", "C")])
   })
 }
 
@@ -109,6 +79,37 @@ test "revisions that somebody copies in or removes count, and a resend leaves th
   })
 }
 
+test "a link, a subfolder or a pipe counts as a revision, and is left as it was" {
+  with_server(revisions: true, () => {
+    io.save("outside", "X")
+    file_details.make_symlink("../outside", "proofs/a.svg")
+    io.make_folders("proofs/b.svg")
+    file_details.make_pipe("proofs/c.svg", 0o644)
+    for stem in ["a", "b", "c"] {
+      older = io.stat_no_follow("proofs/{stem}.svg")
+      expect upload("ann", "{stem}.svg", "X") and read_file("proofs/{stem}-rev2.svg") == "X"
+      expect io.stat_no_follow("proofs/{stem}-rev2.svg")?.kind == :file
+      expect io.stat_no_follow("proofs/{stem}.svg") == older
+    }
+
+    expect io.list_names("proofs").size == 7 and read_file("outside") == "X" and draft_count() == 0
+  })
+}
+
+test "an abandoned upload uses up no number, and nor does a restart change the next one" {
+  with_server(revisions: true, () => {
+    expect upload("ann", "a.svg", "A")
+    _ = begin("bo", "a.svg")
+    expect send("bo", block(1, full("b"))) == ack(1)
+    expect upload("ann", "a.svg", "B")
+    wait(91s)
+
+    start([])
+    expect upload("ann", "a.svg", "C")
+    expect folder_holds([("a.svg", "A"), ("a-rev2.svg", "B"), ("a-rev3.svg", "C")])
+  })
+}
+
 test "a proof that has run out of numbers, or of room in its name, can only be resent" {
   with_server(revisions: true, () => {
     io.save("proofs/z-rev999.svg", "A")
@@ -121,6 +122,27 @@ test "a proof that has run out of numbers, or of room in its name, can only be r
     for number in 1..=9 { expect upload("ann", "{stem}.svg", "{number}") }
     expect error_code(send_drawing("ann", "{stem}.svg", "10")) == 2
     expect upload("ann", "{stem}.svg", "9") and folder_holds(files)
+  })
+}
+
+test "while an upload waits for the latest revision's file, other stations are acknowledged" {
+  contents = each("B", "A")
+  with_server(revisions: true, () => {
+    expect upload("ann", "lease.svg", "A")
+    _ = begin("bo", "other.svg")
+    hold_up("lease.svg")
+    expect send_drawing("ann", "lease.svg", contents).is_empty()
+
+    wait(400ms)
+    expect send("bo", block(1, full("b"))) == ack(1) and try_begin("cy", "new.svg") is not none
+    expect send("cy", error(0)).is_empty() and receive("ann", 5s).is_empty()
+
+    set_disk_fault(:ok)
+    expect receive("ann", 1s) == ack(1)
+    expect send_after_reminders("bo", block(2, ""), stored: 1) == ack(2)
+    var files: List<(Text, Text)> = [("lease.svg", "A"), ("other.svg", full("b"))]
+    if contents == "B" { files.push(("lease-rev2.svg", "B")) }
+    expect folder_holds(files)
   })
 }
 
@@ -215,26 +237,5 @@ test "any mix of uploads, copies and removals goes as the ticket says" (events: 
 
       expect folder_matches(revisions)
     }
-  })
-}
-
-test "while an upload waits for the latest revision's file, other stations are acknowledged" {
-  contents = each("B", "A")
-  with_server(revisions: true, () => {
-    expect upload("ann", "lease.svg", "A")
-    _ = begin("bo", "other.svg")
-    hold_up("lease.svg")
-    expect send_drawing("ann", "lease.svg", contents).is_empty()
-
-    wait(400ms)
-    expect send("bo", block(1, full("b"))) == ack(1) and try_begin("cy", "new.svg") is not none
-    expect send("cy", error(0)).is_empty() and receive("ann", 5s).is_empty()
-
-    set_disk_fault(:ok)
-    expect receive("ann", 1s) == ack(1)
-    expect send_after_reminders("bo", block(2, ""), stored: 1) == ack(2)
-    var files: List<(Text, Text)> = [("lease.svg", "A"), ("other.svg", full("b"))]
-    if contents == "B" { files.push(("lease-rev2.svg", "B")) }
-    expect folder_holds(files)
   })
 }
