@@ -1,8 +1,12 @@
 // New, repeated and stray blocks, and the other packets that reach an upload's port.
 import io
-import server/scenarios { read_file, read_file_bytes, remove_file, udp_connect_to, wait }
-import ./helpers/shop { draft_count, with_server }
-import ./helpers/stations { Length, ack, ask, begin, block, error, error_code, full, send, upload }
+import server/scenarios {
+  checkpoint, read_file, read_file_bytes, remove_file, udp_connect_to, wait,
+}
+import ./helpers/shop { draft_count, folder_holds, with_server }
+import ./helpers/stations {
+  Length, QuickStation, ack, ask, begin, block, error, error_code, full, send, upload,
+}
 
 with scenarios
 
@@ -80,6 +84,24 @@ test "a stranger can't add to an upload, or end it" {
     expect send("bo", error(0)).is_empty()
     expect send("ann", block(1, "OPEN")) == ack(1)
     expect read_file("proofs/sign.svg") == "OPEN"
+  })
+}
+
+test "once a proof has arrived, neither its station's error nor a stranger changes anything" {
+  with_server(() => {
+    since = checkpoint()
+    ann = QuickStation("127.0.0.1", 5000)
+    port = ann.begin("a.svg")
+    expect ann.deliver(port, 1, "A")
+    ann.send(port, error(0))
+    expect ann.receive() is none
+
+    bo = QuickStation("127.0.0.1", 5001)
+    bo.send(port, block(1, "B"))
+    expect bo.receive() is some((reply, _)) and error_code(reply) == 5
+
+    expect ann.deliver(port, 1, "A") and folder_holds([("a.svg", "A")])
+    expect since.log_lines() == ["received a.svg from 127.0.0.1:5000"]
   })
 }
 

@@ -2,7 +2,7 @@
 import file_details
 import io
 import server/scenarios { start }
-import ./helpers/shop { mode_of, with_server }
+import ./helpers/shop { folder_holds, mode_of, with_server }
 import ./helpers/stations { ack, begin, block, send, upload }
 
 with scenarios
@@ -24,6 +24,21 @@ test "a proof gets the group that the folder passes on, from the moment that it 
 
     file_details.chmod("proofs", 0o770)
     expect upload("ann", "c.svg", "C") and group_of("proofs/c.svg") == own_group
+  })
+}
+
+test "a resend leaves a proof its old group, and a correction gets the folder's new one" {
+  with_server(revisions: true, () => {
+    expect upload("ann", "a.svg", "A")
+    (own_group, mode) = (group_of("proofs/a.svg"), mode_of("proofs/a.svg"))
+
+    file_details.chown("proofs", none, reviewers)
+    file_details.chmod("proofs", 0o2770)
+    expect upload("ann", "a.svg", "A") and folder_holds([("a.svg", "A")])
+    expect group_of("proofs/a.svg") == own_group and mode_of("proofs/a.svg") == mode
+
+    expect upload("ann", "a.svg", "B") and folder_holds([("a.svg", "A"), ("a-rev2.svg", "B")])
+    expect group_of("proofs/a-rev2.svg") == reviewers and mode_of("proofs/a-rev2.svg") == mode
   })
 }
 

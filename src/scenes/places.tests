@@ -1,5 +1,6 @@
 // A full server, and the line for its places.
 import io
+import io
 import net
 import tasks
 import server/scenarios { read_file, udp_connect_to, wait }
@@ -61,6 +62,21 @@ test "a place comes free 90 seconds after a proof or a silence, and a slow uploa
     expect send_after_reminders("slow", block(2, "b"), stored: 1) == ack(2)
     expect read_file("proofs/slow.svg") == "{full("a")}b" and draft_count() == 0
     expect io.list_names("proofs") == [".incoming", "di.svg", "ed.svg", "finished.svg", "slow.svg"]
+  })
+}
+
+test "a full server refuses a bad name at once, and a taken one when its turn comes" {
+  with_server(open_files: files_for_three, () => {
+    io.save("proofs/taken.svg", "OPEN")
+    older = io.stat("proofs/taken.svg")
+    for station in ["ann", "bo", "cy"] { _ = begin(station, "{station}.svg") }
+    expect ask("di", write_request("taken.svg")).is_empty()
+    expect error_code(ask("ed", write_request(".a"))) == 2
+    expect ask("flo", write_request("new.svg")).is_empty() and receive("di", 100ms).is_empty()
+
+    expect send("ann", error(0)).is_empty()
+    expect error_code(receive("di", 100ms)) == 6 and is_accepted_within("flo", 100ms)
+    expect io.stat("proofs/taken.svg") == older and read_file("proofs/taken.svg") == "OPEN"
   })
 }
 

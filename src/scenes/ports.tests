@@ -43,6 +43,17 @@ test "a repeated request ends nothing, and nor does one from another port or add
   })
 }
 
+test "a download request or a broken write request doesn't end its port's upload" {
+  with_server(() => {
+    port = begin("ann", "a.svg")
+    expect error_code(ask("ann", concat([[0, 1], "b.svg\0octet\0"]))) == 4
+    expect error_code(ask("ann", concat([[0, 2], "b.svg\0octet"]))) == 4
+
+    udp_connect_to("ann", port)
+    expect send("ann", block(1, "A")) == ack(1) and folder_holds([("a.svg", "A")])
+  })
+}
+
 test "a late copy of a request stores nothing, and its port goes by the name that was asked for" {
   with_server(revisions: true, () => {
     expect upload("ann", "a.svg", "A")

@@ -146,6 +146,19 @@ test "while an upload waits for the latest revision's file, other stations are a
   })
 }
 
+test "a disk that takes over a minute to open the latest revision is waited for" {
+  with_server(revisions: true, () => {
+    expect upload("ann", "a.svg", "A")
+    since = checkpoint()
+    hold_up("a.svg")
+    expect send_drawing("ann", "a.svg", "A").is_empty() and receive("ann", 75s).is_empty()
+
+    set_disk_fault(:ok)
+    expect receive("ann", 1s) == ack(1) and since.was_logged("same as a.svg")
+    expect folder_holds([("a.svg", "A")])
+  })
+}
+
 test "stations that finish together get a revision each, or one between them for one drawing" {
   with_server(revisions: true, () => {
     drawings = List.filled_by(20, i => "drawing {i.zero_pad(2)}")

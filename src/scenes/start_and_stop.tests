@@ -1,14 +1,33 @@
 // How the server starts and stops.
+import io
 import tasks
-import server/scenarios { read_file, send_sigterm, set_disk_fault, wait }
+import server/scenarios { checkpoint, read_file, run_command, send_sigterm, set_disk_fault, wait }
 import ./helpers/shop {
   door, draft_count, files_for_three, folder_holds, hold_up, stops_at_once, with_server,
+  without_server,
 }
 import ./helpers/stations {
-  ack, ask, begin, block, error_code, full, receive, send, send_drawing, upload, write_request,
+  QuickStation, ack, ask, begin, block, error_code, full, receive, send, send_drawing, upload,
+  write_request,
 }
 
 with scenarios
+
+test "an unknown or a missing option stops the start with 2, before the folder is created" {
+  arguments = each("--listen 127.0.0.1:8090 --folder proofs --bogus", "--listen 127.0.0.1:8090")
+  without_server(() => {
+    expect run_command(arguments).exit_code == 2 and not io.exists("proofs")
+  })
+}
+
+test "a file in place of the folder stops the start with 1" {
+  without_server(() => {
+    io.save("proofs", "OPEN")
+    ended = run_command("--listen 127.0.0.1:8090 --folder proofs")
+    expect ended.exit_code == 1 and ended.stderr.contains("isn't a folder")
+    expect read_file("proofs") == "OPEN"
+  })
+}
 
 test "SIGTERM stops the server at once, and it tells the stations whose uploads are dropped" {
   with_server(() => {
@@ -30,6 +49,22 @@ test "SIGTERM stops a full server at once" {
     expect stops_at_once()
     for station in ["ann", "bo", "cy"] { expect error_code(receive(station, 1s)) == 0 }
     expect receive("di", 1s).is_empty() and draft_count() == 0
+  })
+}
+
+test "if the listening socket fails, uploads are dropped as at a shutdown, and the exit code is 1" {
+  with_server(() => {
+    _ = begin("ann", "sign.svg")
+    since = checkpoint()
+
+    // The server is waiting for a datagram, so it's the wait after that one that fails.
+    Udp.receive.answer_next(:closed)
+    QuickStation("127.0.0.1", 5000).request(".a")
+    wait(100ms)
+    expect since.exit_codes() == [1] and since.was_logged("the socket failed")
+
+    refusal = receive("ann", 1s)
+    expect error_code(refusal) == 0 and refusal.contains("shutting down") and folder_holds([])
   })
 }
 

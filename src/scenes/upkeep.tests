@@ -61,6 +61,17 @@ test "while the folder is moved away, requests are refused, and it comes back as
   })
 }
 
+test "an upload goes on while the folder is moved away, and lands if it's back by the final block" {
+  with_server(() => {
+    _ = begin("ann", "a.svg")
+    io.rename("proofs", "archive")
+    expect send("ann", block(1, full("a"))) == ack(1)
+
+    io.rename("archive", "proofs")
+    expect send("ann", block(2, "b")) == ack(2) and folder_holds([("a.svg", "{full("a")}b")])
+  })
+}
+
 test "only a start creates the folder above, and uploads go on once somebody has made both" {
   with_server(folder: "shop/proofs", () => {
     expect io.exists("shop/proofs")

@@ -31,6 +31,9 @@ pub fn with_server(
   }, settings: settings, scene)
 }
 
+// For a scene that starts the server by a command of its own.
+pub fn without_server(scene: fn()) { scenarios.run(main.main, autostart: false, scene) }
+
 // Sends SIGTERM, and returns whether the server exits with 0 in under a second.
 pub fn stops_at_once() -> Bool {
   since = checkpoint()
