@@ -1,42 +1,9 @@
 #!/bin/sh
 # Runs the built server against a real TFTP client, on real sockets and a real disk.
 set -e
+. "$(dirname "$0")/helpers/server.sh"
 
-if ! curl --version 2>/dev/null | grep -qw tftp; then
-  echo "this needs a curl that speaks TFTP" > "$SKIP_FILE"
-  exit 0
-fi
-
-start_server() {
-  : > output
-  "$PROGRAM" --listen "127.0.0.1:$PORT" --folder proofs "$@" > output 2> log &
-  server=$!
-  for _ in $(seq 100); do
-    if grep -q listening output; then break; fi
-    sleep 0.1
-  done
-}
-
-stop_server() {
-  kill $server
-  wait $server
-  [ -z "$(ls -A proofs/.incoming)" ]
-}
-
-trap 'kill $server 2>/dev/null || true' EXIT
-start_server
-
-url="tftp://127.0.0.1:$PORT"
-upload() { curl --silent --max-time 100 --upload-file "$1" "$url/$2"; }
-
-# Runs a command, and expects this exit code.
-exits_with() {
-  expected=$1
-  shift
-  code=0
-  "$@" || code=$?
-  [ "$code" -eq "$expected" ] || { echo "$*: exited with $code, not $expected"; exit 1; }
-}
+start_server proofs
 
 # Windows couldn't open this name.
 head -c 1500 /dev/urandom > 'fascia 48"x24".pdf'
@@ -71,12 +38,11 @@ done
 for station in $stations; do wait $station; done
 for station in $(seq 100); do cmp drawing-$station proofs/station-$station.svg; done
 
-exits_with 1 "$PROGRAM" --listen "127.0.0.1:$((PORT + 1))" --folder proofs 2> second
-grep -q "another server" second
+expect_second_server_kept_out
 stop_server
 
 # The correction in README.md, and then a resend.
-start_server --revisions
+start_server proofs --revisions
 for lettering in BAKREY BAKERY BAKERY; do
   echo $lettering > bakery.svg
   upload bakery.svg ""

@@ -1,35 +1,22 @@
 #!/bin/sh
 # Takes the folder away from the built server, which runs under the limits in package.stet.
 set -e
-
-if ! curl --version 2>/dev/null | grep -qw tftp; then
-  echo "this needs a curl that speaks TFTP" > "$SKIP_FILE"
-  exit 0
-fi
-
-"$PROGRAM" --listen "127.0.0.1:$PORT" --folder shop/proofs > output 2> log &
-server=$!
-trap 'kill $server 2>/dev/null || true' EXIT
-for _ in $(seq 100); do
-  if grep -q listening output; then break; fi
-  sleep 0.1
-done
-
-echo OPEN > drawing
-upload() { curl --silent --max-time 100 --upload-file drawing "tftp://127.0.0.1:$PORT/$1"; }
+. "$(dirname "$0")/helpers/server.sh"
 
 expect_refusal() {
-  if upload "$1"; then exit 1; fi
+  if upload drawing "$1"; then exit 1; fi
   grep -q "$1.*the folder is missing" log
 }
 
 expect_service() {
-  upload "$1"
+  upload drawing "$1"
   cmp drawing "shop/proofs/$1"
   [ -n "$(find shop/proofs -prune -perm "$2")" ]
-  if "$PROGRAM" --listen "127.0.0.1:$((PORT + 1))" --folder shop/proofs 2> second; then exit 1; fi
-  grep -q "another server" second
+  expect_second_server_kept_out
 }
+
+start_server shop/proofs
+echo OPEN > drawing
 
 chmod 2770 shop/proofs
 mv shop/proofs archive
@@ -45,5 +32,4 @@ mkdir shop
 mkdir -m 770 shop/proofs
 expect_service b.svg 770
 
-kill $server
-wait $server
+stop_server

@@ -2,19 +2,7 @@
 # Pipes slow exports into a real curl. With --slow it also runs those that take minutes, which
 # slow/pauses.sh asks for.
 set -e
-
-if ! curl --version 2>/dev/null | grep -qw tftp; then
-  echo "this needs a curl that speaks TFTP" > "$SKIP_FILE"
-  exit 0
-fi
-
-"$PROGRAM" --listen "127.0.0.1:$PORT" --folder proofs > output 2> log &
-server=$!
-trap 'kill $server 2>/dev/null || true' EXIT
-for _ in $(seq 100); do
-  if grep -q listening output; then break; fi
-  sleep 0.1
-done
+. "$(dirname "$0")/helpers/server.sh"
 
 # Takes a name, the number of pauses and the seconds of each. The rest are options for curl.
 upload_slowly() {
@@ -26,10 +14,11 @@ upload_slowly() {
       sleep "$seconds"
     done
     head -c 4100 /dev/urandom
-  } | tee "$name" | curl --silent --show-error "$@" -T - "tftp://127.0.0.1:$PORT/$name"
+  } | tee "$name" | curl --silent --show-error "$@" -T - "$url/$name"
   cmp "$name" "proofs/$name"
 }
 
+start_server proofs
 upload_slowly once.pdf 1 15 --max-time 30 &
 stations=$!
 if [ "$1" = --slow ]; then
@@ -40,5 +29,4 @@ if [ "$1" = --slow ]; then
 fi
 for station in $stations; do wait $station; done
 
-kill $server
-wait $server
+stop_server
