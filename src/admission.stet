@@ -15,7 +15,14 @@ const max_waiting = 1024
 const upload_admitted = tasks.Notify.new()
 const upload_ended = tasks.Notify.new()
 
-shared port Unfinished = Uploads { admit, start_next, end_other, has, take_repeat, release }
+shared port Unfinished = Uploads {
+  admit,
+  start_next,
+  end_other,
+  has,
+  take_repeated_request,
+  release,
+}
 
 default Unfinished = Uploads {}
 
@@ -30,7 +37,7 @@ pub data Request { peer: net.Peer, name: AskedName }
 pub unique type Slot { pub readonly source: Source, id: Int, pub readonly request: Request }
   cleanup Unfinished.release(source, id)
 
-pub type Admission = admitted | repeat | too_many
+pub type Admission = admitted | repeated_request | too_many
 
 pub data SlotEnded {}
 
@@ -44,7 +51,7 @@ data Upload {
   id: Int,
   request: Request,
   is_waiting: Bool,
-  has_repeat: Bool = false,  // its request has come again since it started, and is owed an answer
+  has_repeated_request: Bool = false,  // it came again after the start, and is owed an answer
 }
 
 // A port carries one upload at a time.
@@ -97,7 +104,7 @@ pub fn Slot.check(self) fails SlotEnded {
 pub fn Slot.end_notice(self) -> tasks.Notify { upload_ended.derive(@id) }
 
 // Whether the station has repeated its request since the upload started, or this was last called.
-pub fn Slot.take_repeated_request(self) -> Bool { Unfinished.take_repeat(@source, @id) }
+pub fn Slot.take_repeated_request(self) -> Bool { Unfinished.take_repeated_request(@source, @id) }
 
 // Frees the port for its next upload. Returns false if this one had ended already.
 pub fn Slot.release(self) -> Bool { Unfinished.release(@source, @id) }
@@ -110,7 +117,7 @@ fn Uploads.has(self, source: Source, id: Int) -> Bool {
 
 fn Uploads.admit(edit self, source: Source, request: Request) -> Admission {
   // A request is turned away only for what its own address is doing, or because the line is full.
-  claim (result is :repeat) == (old @by_source).has(source)
+  claim (result is :repeated_request) == (old @by_source).has(source)
   claim (result is :admitted)
     == (not (old @by_source).has(source)
       and (old @by_source).count((other, _) => other.endpoint.address == source.endpoint.address)
@@ -121,7 +128,7 @@ fn Uploads.admit(edit self, source: Source, request: Request) -> Admission {
   claim if result is :admitted {
     @by_source.get(source) == Upload { id: old @next_id, request, is_waiting: true }
   } else if (old @by_source).get(source) is some(was) and not was.is_waiting {
-    @by_source.get(source) == Upload { ..was, has_repeat: true }
+    @by_source.get(source) == Upload { ..was, has_repeated_request: true }
   } else {
     @by_source.get(source) == (old @by_source).get(source)
   }
@@ -131,8 +138,8 @@ fn Uploads.admit(edit self, source: Source, request: Request) -> Admission {
   }
 
   if edit @by_source.get(source) is some(upload) {
-    if not upload.is_waiting { upload.has_repeat = true }
-    return :repeat
+    if not upload.is_waiting { upload.has_repeated_request = true }
+    return :repeated_request
   }
 
   from_address = @by_source.count((other, _) => other.endpoint.address == source.endpoint.address)
@@ -194,12 +201,12 @@ fn Uploads.end_other(edit self, source: Source, name: [u8]) -> Bool {
   true
 }
 
-fn Uploads.take_repeat(edit self, source: Source, id: Int) -> Bool {
+fn Uploads.take_repeated_request(edit self, source: Source, id: Int) -> Bool {
   // This ends no upload.
   claim every other: Source { @by_source.get(other)?.id == (old @by_source).get(other)?.id }
 
   edit upload = @by_source.get(source) else return false
-  upload.id == id and replace(edit upload.has_repeat, false)
+  upload.id == id and replace(edit upload.has_repeated_request, false)
 }
 
 fn Uploads.release(edit self, source: Source, id: Int) -> Bool {

@@ -19,7 +19,7 @@ fn slot_for(from: Source) -> Slot {
 test "a request is a repeat while the same station is uploading the same name" {
   first = slot_for(source(1, 5000))
   expect not end_other(source(1, 5000), "sign.svg")
-  expect ask(source(1, 5000), sign()) is :repeat
+  expect ask(source(1, 5000), sign()) is :repeated_request
   expect ask(source(1, 5001), sign()) is :admitted
   expect ask(source(2, 5000), sign()) is :admitted
 
@@ -65,7 +65,8 @@ test "requests that wait count against their address" {
 
 test "1,024 requests may wait, and they keep their order when one leaves the line" {
   for host in 0..1024 { expect ask(source(u32(host), 5000), sign()) is :admitted }
-  expect ask(source(2000, 5000), sign()) is :too_many and ask(source(7, 5000), sign()) is :repeat
+  expect ask(source(2000, 5000), sign()) is :too_many
+    and ask(source(7, 5000), sign()) is :repeated_request
 
   expect end_other(source(7, 5000), "other.svg")
   expect ask(source(7, 5000), sign()) is :admitted

@@ -74,7 +74,7 @@ fn answer(caller: Link, bytes: [u8]) {
     // The upload answers it, once it has a place or with its next reminder. Acknowledging block 0
     // here could have a station that has restarted send a new drawing into the middle of the old
     // one.
-    :repeat => {}
+    :repeated_request => {}
   }
 }
 

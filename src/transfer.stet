@@ -7,6 +7,7 @@ import ./link { Datagram, Link }
 import ./packet { Refusal }
 import ./progress { Progress }
 import ./proof_name { AskedName, ProofName }
+import ./reminders { Reminders, check_interval }
 
 // How long a station has to send each new block. If the reminders are lost, it has to repeat one by
 // itself, and curl waits 73 seconds for that.
@@ -16,20 +17,8 @@ const patience = 90s
 // seconds. A reminder would also reach stations that have gone on to their next upload.
 const linger_time = 90s
 
-// How long after a new block its second acknowledgment is due as a reminder, and its third and
-// last.
-//
-// The server can't tell a pause from a loss. After a pause, curl answers each reminder with a copy
-// of its block, which has to be acknowledged, and so the copies go round until the upload ends.
-// Those acknowledgments count too, so later pauses add no more. curl allows about one copy for each
-// 5 seconds of its --max-time, and adds one itself after a pause that long, so the last comes late.
-const reminder_delays = [2s, 16s]
-
-// How often an upload that waits for a block checks whether a reminder is due.
-const check_interval = 2s
-
 // What a datagram was to an upload.
-type Heard = new_block(List<u8>) | repeat | stray
+type Heard = new_block(List<u8>) | repeated_block | stray
 
 // The station sent an error, which mustn't be answered.
 data StationGaveUp {}
@@ -165,21 +154,18 @@ fn next_block(station: Link, slot: Slot, progress: Progress) -> List<u8> {
   }
 
   started = Clock.monotonic()
-  var acknowledgments = 1
+  var reminders = Reminders()
   loop {
     body = tasks.limit_waits(check_interval, () => {
-      wait_for_block(station, slot, progress, edit acknowledgments)
+      wait_for_block(station, slot, progress, edit reminders)
     })
 
     if body is some(bytes) { return bytes }
     if tasks.is_canceled() { fail Refusal.stopping }
     waited = Clock.monotonic() - started
     if waited >= patience { fail Refusal.timed_out }
-    is_due = reminder_delays.get(acknowledgments - 1) is some(delay) and waited >= delay
-    if slot.take_repeated_request() or is_due {
-      station.acknowledge(progress.blocks)
-      acknowledgments += 1
-    }
+    has_repeated_request = slot.take_repeated_request()
+    if reminders.take_due(waited, has_repeated_request) { station.acknowledge(progress.blocks) }
   }
 }
 
@@ -207,12 +193,12 @@ pub fn linger(station: Link, progress: Progress) {
   })
 }
 
-// Returns none if the wait is interrupted. It counts the repeats that it acknowledges.
+// Returns none if the wait is interrupted.
 fn wait_for_block(
   station: Link,
   slot: Slot,
   progress: Progress,
-  edit acknowledgments: Int,
+  edit reminders: Reminders,
 ) -> List<u8>? {
   // Each datagram is handled as it came.
   claim before handle(from, so_far, datagram) {
@@ -228,7 +214,7 @@ fn wait_for_block(
   while receive_unless_ended(station, slot) is :ok(datagram) {
     match take handle(station, progress, datagram) {
       :new_block(body) => return body
-      :repeat => acknowledgments += 1
+      :repeated_block => reminders.note_repeated_block()
       :stray => {}
     }
   }
@@ -271,7 +257,7 @@ fn handle(station: Link, progress: Progress, datagram: Datagram) -> Heard {
       :new => :new_block(body)
       :repeat => {
         station.acknowledge(number)
-        :repeat
+        :repeated_block
       }
       :stray => :stray
       :too_large => fail Refusal.too_large
