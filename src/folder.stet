@@ -214,9 +214,9 @@ pub fn ProofFolder.publish(self, take draft: Draft, name: ProofName) -> Arrival
   }
 
   // The same goes for the name of a file that a resend relies on.
-  claim if succeeds and result is :resend(_) { resend.is_kept_as returned true }
+  claim if succeeds and result is :resend(_) { resend.sync_if_same returned true }
   claim if succeeds {
-    after resend.is_kept_as(found_in, _, _) returned true {
+    after resend.sync_if_same(found_in, _, _) returned true {
       any io.Folder.sync(synced, below) returned _ { synced.name == found_in.name and below == "" }
     }
   }
@@ -258,14 +258,14 @@ fn ProofFolder.add_revision(self, take draft: Draft, asked: ProofName) -> (io.Fo
   claim if succeeds and result.1 is :resend(name) {
     last io.Folder.list_names returned names
       and revision.is_latest(name, Text(asked), names)
-      and any resend.is_kept_as(_, compared, file) returned true {
+      and any resend.sync_if_same(_, compared, file) returned true {
         compared == name and file.name == draft.file.name
       }
   }
 
   claim if succeeds {
-    every resend.is_kept_as(found_in, _, _) returned is_kept {
-      not is_kept or found_in.name == result.0.name
+    every resend.sync_if_same(found_in, _, _) returned is_same {
+      not is_same or found_in.name == result.0.name
     }
   }
 
@@ -273,7 +273,7 @@ fn ProofFolder.add_revision(self, take draft: Draft, asked: ProofName) -> (io.Fo
   loop {
     listed = @open_around(draft)
     latest = revision.to_follow(Text(asked), listed.list_names())
-    is_resend = latest is some(found) and resend.is_kept_as(listed, found.name(), draft.file)
+    is_resend = latest is some(found) and resend.sync_if_same(listed, found.name(), draft.file)
 
     // The draft or the folder may have been changed during those waits.
     draft.check_contents()

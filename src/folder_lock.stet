@@ -1,5 +1,6 @@
-// The lock that keeps other servers out of the folder, which is held until the server ends. It's on
-// the folder itself, since anything inside it could be removed, lock and all.
+// The lock that keeps other servers out of the folder. It's held until the server ends, or locks
+// another folder that has taken the name. It's on the folder itself, since anything inside it could
+// be removed, lock and all.
 import io
 
 shared port Held = HeldLock { is_on, keep }

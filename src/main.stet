@@ -46,7 +46,7 @@ claim never uses folder.ProofFolder.publish except [transfer.store_proof]
 claim never uses io.Folder.remove except [folder.discard]
 
 // Another program's lease can hold up opening a proof, and this lets other uploads go on meanwhile.
-claim never uses io.Folder.open except [resend.is_kept_as]
+claim never uses io.Folder.open except [resend.sync_if_same]
 
 // These can bring back the shared folder, or one above it, so only the start may call them.
 claim never uses io.make_folders except [folder.open]

@@ -16,32 +16,32 @@ pub type Packet =
   | not_tftp
 
 // The codes are the protocol's.
-pub table Refusal    | code: u16 | message: Str {
-  busy               | 0         | "the server is busy, so try again later"
-  disk_failed        | 0         | "the proof couldn't be stored"
-  folder_missing     | 0         | "the folder is missing"
-  port_in_use        | 0         | "this port had an unfinished upload, so send the proof again"
-  stopping           | 0         | "the server is shutting down"
-  timed_out          | 0         | "the next block didn't come in time"
-  name_not_utf8      | 2         | "the name must be UTF-8"
-  name_blank         | 2         | "the name is blank"
-  name_too_long      | 2         | "a name can have at most 255 bytes"
-  name_has_folder    | 2         | "a name can't have a folder, so leave out any slash or backslash"
-  name_has_dot       | 2         | "a name can't have a leading dot"
-  name_gets_dot      | 2         | "the name has a leading dot once its spaces are dropped"
-  name_has_control   | 2         | "the name has a control character, such as a tab"
-  name_has_separator | 2         | "the name has a line or paragraph separator (U+2028 or U+2029)"
-  name_has_direction | 2         | "the name has an invisible mark that changes the text's direction"
-  name_has_escape    | 2         | "the name has a private-use character from U+10FE80 to U+10FEFF"
-  next_name_too_long | 2         | "the next revision's name would have more than 255 bytes"
-  disk_full          | 3         | "the disk is full"
-  too_large          | 3         | "a proof can have at most 33553919 bytes"
-  download           | 4         | "this server only accepts uploads"
-  not_octet          | 4         | "only octet (binary) mode is supported"
-  illegal_packet     | 4         | "illegal TFTP operation"
-  unknown_sender     | 5         | "unknown transfer ID"
-  name_taken         | 6         | "a proof with that name already exists"
-  no_number_left     | 6         | "that proof has reached revision 999"
+pub table Refusal       | code: u16 | message: Str {
+  busy                  | 0         | "the server is busy, so try again later"
+  disk_failed           | 0         | "the proof couldn't be stored"
+  folder_missing        | 0         | "the folder is missing"
+  port_in_use           | 0         | "this port had an unfinished upload, so send the proof again"
+  stopping              | 0         | "the server is shutting down"
+  timed_out             | 0         | "the next block didn't come in time"
+  name_not_utf8         | 2         | "the name must be UTF-8"
+  name_blank            | 2         | "the name is blank"
+  name_too_long         | 2         | "a name can have at most 255 bytes"
+  name_has_folder       | 2         | "a name can't have a folder, so leave out any slash or backslash"
+  name_has_leading_dot  | 2         | "a name can't have a leading dot"
+  name_gets_leading_dot | 2         | "the name has a leading dot once its spaces are dropped"
+  name_has_control      | 2         | "the name has a control character, such as a tab"
+  name_has_separator    | 2         | "the name has a line or paragraph separator (U+2028 or U+2029)"
+  name_has_direction    | 2         | "the name has an invisible mark that changes the text's direction"
+  name_has_private_use  | 2         | "the name has a private-use character from U+10FE80 to U+10FEFF"
+  next_name_too_long    | 2         | "the next revision's name would have more than 255 bytes"
+  disk_full             | 3         | "the disk is full"
+  too_large             | 3         | "a proof can have at most 33553919 bytes"
+  download              | 4         | "this server only accepts uploads"
+  not_octet             | 4         | "only octet (binary) mode is supported"
+  illegal_packet        | 4         | "illegal TFTP operation"
+  unknown_sender        | 5         | "unknown transfer ID"
+  name_taken            | 6         | "a proof with that name already exists"
+  no_number_left        | 6         | "that proof has reached revision 999"
 }
 
 pub Refusal is Shown {

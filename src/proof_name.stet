@@ -18,16 +18,19 @@ fn fault_of(name: Str) -> Refusal? {
   if name.bytes.all(byte => byte == ' ') { return :name_blank }
   if name.size > max_name_size { return :name_too_long }
   if name.has('/') or name.has('\\') { return :name_has_folder }
-  if name.starts_with(".") { return :name_has_dot }
+  if name.starts_with(".") { return :name_has_leading_dot }
+
+  // The last line would find this too, but the proof of `stays_in_folder` needs it said in bytes.
   if name.has(0) { return :name_has_control }
   fault_of_unsafe(try name.chars.first_where(char => char.is_unsafe_to_print()))
 }
 
-// The last of these are what Stet puts in a file's name for bytes that aren't UTF-8.
+// Sorts the characters that are unsafe to print. The private-use ones are among them because Stet
+// puts those in a file's name for bytes that aren't UTF-8.
 table fault_of_unsafe(char: Char) -> Refusal {
   '\u{0}'..='\u{9F}'          => :name_has_control
   '\u{2028}'..='\u{2029}'     => :name_has_separator
-  '\u{10FE80}'..='\u{10FEFF}' => :name_has_escape
+  '\u{10FE80}'..='\u{10FEFF}' => :name_has_private_use
   else                        => :name_has_direction
 }
 
@@ -84,7 +87,7 @@ pub fn AskedName.read(bytes: [u8]) -> AskedName fails Refusal {
   if fault_of(sent) is some(fault) { fail fault }
 
   // Cleaning can only spoil a name whose spaces are followed by a dot.
-  AskedName { sent, cleaned: ProofName.read(clean(bytes)) else fail :name_gets_dot }
+  AskedName { sent, cleaned: ProofName.read(clean(bytes)) else fail :name_gets_leading_dot }
 }
 
 fn clean(name: [u8]) -> List<u8> {

@@ -42,7 +42,7 @@ test "a name is refused if cleaning leaves it empty or hidden" {
   expect cleaned_name(each("   ", " .", " ..", " . . ", " .a", " .incoming")) is none
 }
 
-// The ticket's rule, one character at a time.
+// The two rules of cleaning, one character at a time.
 fn cleaned_by_model(sent: Str) -> Text? {
   var chars = sent.char_list().map(char => {
     if char is '<' | '>' | ':' | '"' | '|' | '?' | '*' { Char('_') } else { char }
@@ -54,7 +54,7 @@ fn cleaned_by_model(sent: Str) -> Text? {
   chars.map(char => "{char}").join("")
 }
 
-test "every short name is cleaned as the ticket says" {
+test "every short name is cleaned as a slow model cleans it" {
   pieces = ["", " ", ".", "?", "a", "\u{A0}"]
   var names: List<Text> = [""]
   for _ in 0..5 {
@@ -77,7 +77,7 @@ table listed_fault(code: Int) -> Refusal? {
   0x2F or 0x5C            => :name_has_folder
   0x2028..=0x2029         => :name_has_separator
   0x61C or 0x200E..=0x200F or 0x202A..=0x202E or 0x2066..=0x2069 => :name_has_direction
-  0x10FE80..=0x10FEFF     => :name_has_escape
+  0x10FE80..=0x10FEFF     => :name_has_private_use
   else                    => none
 }
 

@@ -4,10 +4,10 @@ import io
 
 const chunk_size = 65_536
 
-// Whether the folder has a regular file of this name, with the draft's bytes, that will outlast a
-// power cut once the folder is synced. A file that can't be read counts as different. So does one
-// that can't be synced, since a second try could succeed without saving it.
-pub fn is_kept_as(folder: io.Folder, name: Str, draft: io.File) -> Bool fails io.Error {
+// If the folder has a regular file of this name with the draft's bytes, syncs it and returns true.
+// It will then outlast a power cut once the folder is synced. A file that can't be read counts as
+// different. So does one that can't be synced, since a second try could succeed without saving it.
+pub fn sync_if_same(folder: io.Folder, name: Str, draft: io.File) -> Bool fails io.Error {
   claim if succeeds and result {
     any io.Folder.open(from, path) returned opened {
       from.name == folder.name

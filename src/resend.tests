@@ -5,7 +5,7 @@ with Fs, Disk, FileInfo, FileControl = FakeDisk.new()
 fn is_resend(latest: [u8], sent: [u8]) -> Bool {
   Fs.files["proofs/sign.svg"] = copy latest
   Fs.files["draft"] = copy sent
-  is_kept_as(io.Folder.open_to_edit("proofs"), "sign.svg", io.open("draft"))
+  sync_if_same(io.Folder.open_to_edit("proofs"), "sign.svg", io.open("draft"))
 }
 
 test "every byte is compared, wherever the chunks end" {

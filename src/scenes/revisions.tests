@@ -176,7 +176,8 @@ test "stations that finish together get a revision each, or one between them for
   })
 }
 
-// The ticket's rules, for one proof. Returns false if it has no number left.
+// How NOTES.md says that one proof's revisions are numbered. Returns false if it has no number
+// left.
 fn store_in_model(edit revisions: Map<Int, Text>, asked: Int, contents: Str) -> Bool {
   latest = revisions.keys().max() else 0
   if asked > latest {
@@ -224,7 +225,9 @@ table Number   | value: Int {
 type Drawing = a | b
 type Event = sent(Number, Drawing) | copied_in(Number, Drawing) | latest_removed | power_cut
 
-test "any mix of uploads, copies and removals goes as the ticket says" (events: [Event; 10]) {
+test "any mix of uploads, copies and removals leaves the revisions that a model does" (
+  events: [Event; 10],
+) {
   with_server(revisions: true, () => {
     var revisions = Map<Int, Text>()
     for event in events {
