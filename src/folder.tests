@@ -8,8 +8,8 @@ const old_draft = "316f7b39-bfe7-4597-8c83-9d94c390cf82"
 
 fn sign() -> ProofName { ProofName.read("sign.svg") else panic("it's a plain name") }
 
-fn draft_of(folder: ProofFolder, text: Str) -> Draft {
-  var draft = folder.new_draft(sign())
+fn draft_of(folder: ProofFolder, text: Str, name: ProofName = sign()) -> Draft {
+  var draft = folder.new_draft(name)
   draft.write(0, text)
   draft
 }
@@ -21,7 +21,7 @@ test "a draft appears only when it's published, and then outlasts a power cut" {
   draft = draft_of(folder, "OPEN")
   expect not folder.has(sign())
 
-  _ = folder.publish(draft, sign())
+  _ = folder.publish(draft)
   expect folder.has(sign()) and not has_drafts()
 
   Disk.restart(each(0..10))
@@ -31,8 +31,8 @@ test "a draft appears only when it's published, and then outlasts a power cut" {
 test "a draft can't replace a proof that arrived in the meantime" {
   folder = open("proofs")
   late = draft_of(folder, "CLOSED")
-  _ = folder.publish(draft_of(folder, "OPEN"), sign())
-  expect folder.publish(late, sign()) fails io.Error { reason: :exists, .. }
+  _ = folder.publish(draft_of(folder, "OPEN"))
+  expect folder.publish(late) fails io.Error { reason: :exists, .. }
   expect io.read_text("proofs/sign.svg") == "OPEN" and not has_drafts()
 }
 
@@ -40,7 +40,7 @@ test "a link in the folder can't lead a proof out of it" {
   folder = open("proofs")
   file_details.make_symlink("../outside", "proofs/sign.svg")
   expect folder.has(sign())
-  expect folder.publish(draft_of(folder, "OPEN"), sign()) fails io.Error { reason: :exists, .. }
+  expect folder.publish(draft_of(folder, "OPEN")) fails io.Error { reason: :exists, .. }
   expect not io.exists("outside")
 }
 
@@ -86,7 +86,7 @@ test "a link that's put there during an upload isn't followed" {
   Fs.files["proofs/sub/{name}"] = "CLOSED"
   file_details.make_symlink("sub", "proofs/.incoming")
 
-  expect folder.publish(draft, sign()) fails io.Error { reason: :link, .. }
+  expect folder.publish(draft) fails io.Error { reason: :link, .. }
   expect folder.new_draft(sign()) fails io.Error { reason: :link, .. }
   expect io.list_names("proofs/sub") == [name] and not folder.has(sign())
 }
@@ -101,7 +101,7 @@ test "a second server can't open the folder, and leaves the drafts alone" {
 test "uploads go on after somebody removes the drafts' subfolder" {
   folder = open("proofs")
   io.remove_tree("proofs/.incoming")
-  _ = folder.publish(draft_of(folder, "OPEN"), sign())
+  _ = folder.publish(draft_of(folder, "OPEN"))
   expect folder.has(sign())
 }
 
@@ -123,7 +123,7 @@ test "a new folder outlasts a power cut once it has a proof" {
   folder = open("proofs")
   io.remove_tree("proofs")
   io.make_folders("proofs", durable: false)
-  _ = folder.publish(draft_of(folder, "OPEN"), sign())
+  _ = folder.publish(draft_of(folder, "OPEN"))
 
   Disk.restart(each(0..10))
   expect io.read_text("proofs/sign.svg") == "OPEN"
@@ -155,9 +155,9 @@ test "a running server refuses another user's subfolder just when a start would"
 test "on a disk that ignores case, a proof can't be replaced by another spelling" {
   Fs.ignores_case = true
   folder = open("proofs", keeps_revisions: each(false, true))
-  _ = folder.publish(draft_of(folder, "OPEN"), sign())
+  _ = folder.publish(draft_of(folder, "OPEN"))
   capitals = ProofName.read("SIGN.SVG") else panic("it's a plain name")
-  expect folder.publish(draft_of(folder, "CLOSED"), capitals) fails io.Error { reason: :exists, .. }
+  expect folder.publish(draft_of(folder, "CLOSED", capitals)) fails io.Error { reason: :exists, .. }
   expect io.read_text("proofs/sign.svg") == "OPEN"
 }
 
@@ -167,7 +167,7 @@ test "a power cut at any step leaves a proof whole or missing, and the next star
   folder = open("proofs")
   Disk.power_loss_after = each(0..10)
   was_published = {
-    _ = folder.publish(draft_of(folder, "OPEN"), sign())
+    _ = folder.publish(draft_of(folder, "OPEN"))
     true
   } catch _ {
     false
@@ -190,7 +190,7 @@ test "if another program takes the chosen name first, the upload is decided afre
   // The files arrive just after the first listing and the second.
   Fs.list.answer_next(:ok([]))
   Fs.list.answer_next(:ok(["sign.svg"]))
-  expect folder.publish(draft_of(folder, "CLOSED"), sign()) is :stored(name)
+  expect folder.publish(draft_of(folder, "CLOSED")) is :stored(name)
     and Text(name) == "sign-rev6.svg"
   expect io.read_text("proofs/sign-rev6.svg") == "CLOSED" and not has_drafts()
   expect io.read_text("proofs/sign.svg") == "OPEN"
@@ -201,7 +201,7 @@ test "an upload that's decided afresh can turn out to be a resend" {
   folder = open("proofs", keeps_revisions: true)
   Fs.files["proofs/sign.svg"] = "OPEN"
   Fs.list.answer_next(:ok([]))
-  expect folder.publish(draft_of(folder, "OPEN"), sign()) == :resend("sign.svg")
+  expect folder.publish(draft_of(folder, "OPEN")) == :resend("sign.svg")
   expect Fs.files.keys() == ["proofs/sign.svg"]
 }
 
@@ -213,7 +213,7 @@ fn copy_in(name: Str, contents: Str) {
 test "a resend of a file that was just copied in outlasts a power cut" {
   folder = open("proofs", keeps_revisions: true)
   copy_in("sign-rev3.svg", "OPEN")
-  expect folder.publish(draft_of(folder, "OPEN"), sign()) == :resend("sign-rev3.svg")
+  expect folder.publish(draft_of(folder, "OPEN")) == :resend("sign-rev3.svg")
   expect not has_drafts()
 
   Disk.restart(each(0..10))
@@ -228,8 +228,8 @@ test "a file that couldn't be synced isn't relied on, even at the next try" {
   // The draft's sync is skipped, so it's the file's that fails.
   Disk.sync_yielding.answer_next(:done)
   Disk.failing_syncs = 1
-  expect folder.publish(draft, sign()) is :stored(_)
-  expect folder.publish(draft_of(folder, "OPEN"), sign()) == :resend("sign-rev2.svg")
+  expect folder.publish(draft) is :stored(_)
+  expect folder.publish(draft_of(folder, "OPEN")) == :resend("sign-rev2.svg")
 
   Disk.restart(each(0..10))
   expect io.read_text("proofs/sign-rev2.svg") == "OPEN"
@@ -243,7 +243,7 @@ test "a file that can't be read counts as different" {
     else => Disk.read_at_yielding.answer_next(:failed(:other))
   }
 
-  expect folder.publish(draft_of(folder, "OPEN"), sign()) is :stored(_)
+  expect folder.publish(draft_of(folder, "OPEN")) is :stored(_)
   expect io.read_text("proofs/sign-rev2.svg") == "OPEN"
 }
 
@@ -251,14 +251,15 @@ test "a draft that was changed to match the latest revision isn't taken for a re
   folder = open("proofs", keeps_revisions: true)
   copy_in("sign.svg", "OPEN")
   draft = draft_of(folder, "SHUT")
-  io.open_to_write("proofs/.incoming/{draft.id}").write_at(0, "OPEN")
-  expect folder.publish(draft, sign()) fails io.Error { reason: :changed, .. }
+  [name] = io.list_names("proofs/.incoming") else panic("there's one draft")
+  io.open_to_write("proofs/.incoming/{name}").write_at(0, "OPEN")
+  expect folder.publish(draft) fails io.Error { reason: :changed, .. }
 }
 
 test "a disk that chooses its own group is left to it, unless the folder passes one on" {
   Fs.group = 100
   folder = open("proofs")
-  _ = folder.publish(draft_of(folder, "OPEN"), sign())
+  _ = folder.publish(draft_of(folder, "OPEN"))
   expect file_details.metadata("proofs/sign.svg", follow: false)?.group == 100
   expect FileControl.chown_in never called
 }
@@ -268,7 +269,7 @@ test "a proof is stored even if the system refuses its group, and the log says s
   file_details.chown("proofs", none, 4321)
   file_details.chmod("proofs", 0o2770)
   FileControl.chown_in.answer_next(:failed(:denied))
-  _ = folder.publish(draft_of(folder, "OPEN"), sign())
+  _ = folder.publish(draft_of(folder, "OPEN"))
   expect io.read_text("proofs/sign.svg") == "OPEN"
   expect file_details.metadata("proofs/sign.svg", follow: false)?.group == 0
   expect Log.line.calls.map(call => "{call.args.s}") is [line]

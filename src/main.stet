@@ -10,7 +10,9 @@ import serving
 import sockets
 import tasks
 import ./admission
+import ./draft
 import ./folder
+import ./group
 import ./link
 import ./proof_name
 import ./requests
@@ -37,13 +39,13 @@ claim never uses files except [
 ]
 
 // These are the only ways to the folder, so the claims on them cover the whole server.
-claim never uses file_details.set_metadata except [folder.give_group]
-claim never uses folder.give_group except [folder.ProofFolder.new_draft]
-claim never uses io.File.write_at except [folder.Draft.write]
-claim never uses folder.Draft.write except [transfer.store_proof]
+claim never uses file_details.set_metadata except [group.give_group]
+claim never uses group.give_group except [draft.Draft.create]
+claim never uses io.File.write_at except [draft.Draft.write]
+claim never uses draft.Draft.write except [transfer.store_proof]
 claim never uses io.Folder.rename_new except [folder.ProofFolder.publish]
 claim never uses folder.ProofFolder.publish except [transfer.store_proof]
-claim never uses io.Folder.remove except [folder.discard]
+claim never uses io.Folder.remove except [draft.discard]
 
 // Another program's lease can hold up opening a proof, and this lets other uploads go on meanwhile.
 claim never uses io.Folder.open except [resend.sync_if_same]
@@ -81,7 +83,7 @@ claim before io.Folder.rename_new(_, _, to, _, _) { proof_name.suits_windows(to.
 
 // No file is created but a draft, in that folder.
 claim before io.Folder.create_new(opened, path, _, _, _) {
-  is_given_folder(opened) and folder.is_draft_path(path)
+  is_given_folder(opened) and draft.is_draft_path(path)
 }
 
 // Once it has started, the server makes no folder but the drafts' subfolder.

@@ -85,8 +85,8 @@ fn run_upload(slot: Slot, server_socket: net.SocketId, host: Host, proofs: Proof
     proofs.keeps_revisions or to.bytes == proof_name.cleaning_of(slot.request.name.sent.bytes)
   }
 
-  claim before folder.ProofFolder.publish(_, _, name) {
-    Text(name).bytes == proof_name.cleaning_of(slot.request.name.sent.bytes)
+  claim before folder.ProofFolder.publish(_, draft) {
+    Text(draft.asked_name).bytes == proof_name.cleaning_of(slot.request.name.sent.bytes)
   }
 
   // Repeats are answered after each proof that was stored, and never after a failure.

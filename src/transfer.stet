@@ -2,7 +2,8 @@
 import io
 import tasks
 import ./admission { Slot, SlotEnded }
-import ./folder { Arrival, Draft, FolderMissing, ProofFolder }
+import ./draft { Draft }
+import ./folder { Arrival, FolderMissing, ProofFolder }
 import ./link { Datagram, Link }
 import ./packet { Refusal }
 import ./progress { Progress }
@@ -89,8 +90,8 @@ fn store_proof(
   claim ProofFolder.new_draft.calls.size <= 1
 
   // Nobody sees half a drawing.
-  claim before ProofFolder.publish(_, _, published) {
-    published == name
+  claim before ProofFolder.publish(_, published) {
+    published.asked_name == name
       and has_final_block()
       and Draft.write.calls.size == next_block.calls.size
       and Draft.write never failed
@@ -123,7 +124,7 @@ fn store_proof(
     progress.advance(body.size)
   }
 
-  arrival = proofs.publish(draft, name)
+  arrival = proofs.publish(draft)
 
   // The station may ask for its next upload as soon as it hears this.
   _ = slot.release()
