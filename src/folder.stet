@@ -5,17 +5,15 @@
 //
 // capacity.stet relies on an upload having at most one file open here whenever it waits, unless it
 // has the turn.
-import file_details
 import io
 import semaphore
 import tasks
-import unix
-import ./draft { Draft, is_draft_path, subfolder }
-import ./folder_lock
+import ./draft { Draft, is_draft_path }
 import ./packet { Refusal }
 import ./proof_name { ProofName }
 import ./resend
 import ./revision
+import ./upkeep { FolderMissing }
 
 // One upload at a time goes from listing the revisions to becoming the latest. All proofs share the
 // turn, which bounds the files and the memory that this takes.
@@ -26,14 +24,7 @@ pub type ProofFolder { root: Path, pub readonly keeps_revisions: Bool }
 // Where a station's drawing is. A resend adds nothing, since the latest revision has it already.
 pub type Arrival = stored(ProofName) | resend(latest: Text)
 
-pub data FolderMissing {}
-
-pub FolderMissing is Shown {
-  fn text(self) -> LogLine { "the folder is missing" }
-}
-
-// Creates the folder if it's missing, and removes the drafts that a crash left. Fails with :busy if
-// another server is using it.
+// Takes over the folder as the server starts. Fails with :busy if another server is using it.
 pub fn open(root: Path, keeps_revisions: Bool = false) -> ProofFolder fails io.Error {
   // Another server's drafts are left alone.
   claim before draft.discard(from, _) { from == root and has_locked(root) }
@@ -41,11 +32,7 @@ pub fn open(root: Path, keeps_revisions: Bool = false) -> ProofFolder fails io.E
     has_locked(root) and result.keeps_revisions == keeps_revisions
   }
 
-  io.make_folders(root)
-  folder = io.Folder.open_to_edit(root)
-  folder_lock.acquire(folder)
-  make_drafts_folder(root)
-  draft.discard_leftovers(root, folder)
+  upkeep.prepare_at_start(root)
   ProofFolder { root, keeps_revisions }
 }
 
@@ -61,48 +48,17 @@ spec fn was_opened_at(folder: io.Folder, root: Path) -> Bool {
   any io.Folder.open_to_edit(path) returned opened { path == root and opened.name == folder.name }
 }
 
-fn make_drafts_folder(root: Path) fails io.Error {
-  path: Path = "{root}/{subfolder}"
-  if io.stat_no_follow(path)?.kind == :link { fail io.error(path, :link) }
-  io.make_private_folders(path, durable: false)
-}
-
-// Does the same for a running server. It goes through the open folder, since making the subfolder
-// by its path would also bring back a folder that has just been moved away.
-fn restore_drafts_folder(folder: io.Folder) fails io.Error {
-  folder.make_folders(subfolder, mode: 0o700, durable: false)
-  found = file_details.metadata_in(folder, subfolder) else fail folder.error(subfolder, :missing)
-  if may_be_planted(found, file_details.metadata_of(folder)) {
-    fail folder.error(subfolder, :denied)
-  }
-}
-
-// Whether another user may have put the subfolder there, by `io.make_private_folders`'s rule.
-fn may_be_planted(inner: unix.Metadata, folder: unix.Metadata) -> Bool {
-  (superuser, server) = (0, Process.user())
-  if [superuser, server, folder.user].has(inner.user) { return false }
-  if folder.user == server { return (folder.mode & 0o002) != 0 }
-  folder.user != superuser or (folder.mode & 0o022) != 0
-}
-
 pub fn ProofFolder.has(self, name: ProofName) -> Bool fails io.Error {
   io.exists("{@root}/{Text(name)}")
 }
 
-pub fn ProofFolder.new_draft(self, name: ProofName) -> Draft fails io.Error | FolderMissing {
+// Prepares the folder for an upload, and returns its empty draft.
+pub fn ProofFolder.begin_upload(self, name: ProofName) -> Draft fails io.Error | FolderMissing {
   claim before io.Folder.create_new(opened, path, _, _, _) {
     is_draft_path(path) and was_opened_at(opened, @root)
   }
 
-  // Somebody who tidies up may have removed or replaced the folder, or the drafts' subfolder.
-  found = io.stat(@root)
-  if found?.kind != :folder { fail FolderMissing {} }
-
-  // Whoever put a new folder there may not have synced its name, and its proofs depend on that.
-  if not folder_lock.is_on(found) { io.sync_parent(@root) }
-  folder = io.Folder.open_to_edit(@root)
-  if not folder_lock.is_on(folder.stat()) { folder_lock.acquire(folder) }
-  restore_drafts_folder(folder)
+  folder = upkeep.prepare_for_upload(@root)
   Draft.create(@root, folder, name)
 }
 

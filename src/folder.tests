@@ -1,15 +1,14 @@
 import file_details
 import system { FakeDisk }
+import unix
 
 with Fs, Disk, FileInfo, FileControl = FakeDisk.new(), Process = unix.FakeProcess.new()
 with Turn = semaphore.Semaphore.new(1)
 
-const old_draft = "316f7b39-bfe7-4597-8c83-9d94c390cf82"
-
 fn sign() -> ProofName { ProofName.read("sign.svg") else panic("it's a plain name") }
 
 fn draft_of(folder: ProofFolder, text: Str, name: ProofName = sign()) -> Draft {
-  var draft = folder.new_draft(name)
+  var draft = folder.begin_upload(name)
   draft.write(0, text)
   draft
 }
@@ -50,32 +49,6 @@ test "a draft that's dropped is removed" {
   expect not has_drafts()
 }
 
-test "opening the folder removes old drafts, and nothing else" {
-  kept = each("sign.svg", old_draft, ".incoming/notes.txt", ".incoming/{old_draft}.svg")
-  Fs.files["proofs/.incoming/{old_draft}"] = "OP"
-  Fs.files["proofs/{kept}"] = "OPEN"
-  _ = open("proofs")
-  expect Fs.files.keys() == ["proofs/{kept}"]
-}
-
-test "a link or a subfolder isn't taken for a draft, whatever its name" {
-  path: Path = "proofs/.incoming/{old_draft}"
-  io.make_private_folders("proofs/.incoming")
-  if each(true, false) { io.make_folders(path) } else { file_details.make_symlink("sub", path) }
-  _ = open("proofs")
-  expect io.exists(path)
-}
-
-test "a link in place of the drafts' subfolder stops the start, and nothing is removed" {
-  Fs.files["proofs/sub/sign.svg"] = "OPEN"
-  Fs.files["proofs/sub/{old_draft}"] = "OPEN"
-  Fs.files["proofs/{old_draft}"] = "OPEN"
-  Fs.files["outside/{old_draft}"] = "OPEN"
-  file_details.make_symlink(each<Path>("sub", ".", "../outside", "nowhere"), "proofs/.incoming")
-  expect open("proofs") fails io.Error { reason: :link, .. }
-  expect Fs.files.size == 4
-}
-
 test "a link that's put there during an upload isn't followed" {
   folder = open("proofs")
   draft = draft_of(folder, "OPEN")
@@ -87,7 +60,7 @@ test "a link that's put there during an upload isn't followed" {
   file_details.make_symlink("sub", "proofs/.incoming")
 
   expect folder.publish(draft) fails io.Error { reason: :link, .. }
-  expect folder.new_draft(sign()) fails io.Error { reason: :link, .. }
+  expect folder.begin_upload(sign()) fails io.Error { reason: :link, .. }
   expect io.list_names("proofs/sub") == [name] and not folder.has(sign())
 }
 
@@ -115,7 +88,7 @@ test "nothing is made while the folder is missing, even if something else has it
   }
 
   names = io.list_names(".")
-  expect folder.new_draft(sign()) fails FolderMissing {}
+  expect folder.begin_upload(sign()) fails FolderMissing {}
   expect io.list_names(".") == names
 }
 
@@ -127,29 +100,6 @@ test "a new folder outlasts a power cut once it has a proof" {
 
   Disk.restart(each(0..10))
   expect io.read_text("proofs/sign.svg") == "OPEN"
-}
-
-test "a running server refuses another user's subfolder just when a start would" {
-  Fs.ignores_modes = true
-  folder = open("proofs")
-  file_details.chown("proofs", each(0, 1000, 1001), none)
-  file_details.chmod("proofs", each(0o755, 0o2770, 0o757, 0o1777))
-  file_details.chown("proofs/.incoming", each(0, 1000, 1001, 1002), none)
-  Fs.user = 1000
-  Process.own_user = 1000
-
-  would_start = {
-    make_drafts_folder("proofs")
-    true
-  } catch _ {
-    false
-  }
-
-  if would_start {
-    _ = folder.new_draft(sign())
-  } else {
-    expect folder.new_draft(sign()) fails io.Error { reason: :denied, .. }
-  }
 }
 
 test "on a disk that ignores case, a proof can't be replaced by another spelling" {

@@ -46,6 +46,7 @@ claim never uses draft.Draft.write except [transfer.store_proof]
 claim never uses io.Folder.rename_new except [folder.ProofFolder.publish]
 claim never uses folder.ProofFolder.publish except [transfer.store_proof]
 claim never uses io.Folder.remove except [draft.discard]
+claim never uses draft.discard_leftovers except [folder.open]
 
 // Another program's lease can hold up opening a proof, and this lets other uploads go on meanwhile.
 claim never uses io.Folder.open except [resend.sync_if_same]

@@ -3,12 +3,13 @@ import io
 import tasks
 import ./admission { Slot, SlotEnded }
 import ./draft { Draft }
-import ./folder { Arrival, FolderMissing, ProofFolder }
+import ./folder { Arrival, ProofFolder }
 import ./link { Datagram, Link }
 import ./packet { Refusal }
 import ./progress { Progress }
 import ./proof_name { AskedName, ProofName }
 import ./reminders { Reminders, check_interval }
+import ./upkeep { FolderMissing }
 
 // How long a station has to send each new block. If the reminders are lost, it has to repeat one by
 // itself, and curl waits 73 seconds for that.
@@ -87,7 +88,7 @@ fn store_proof(
   }
 
   // There's one draft, so the one that's published is the one that was written.
-  claim ProofFolder.new_draft.calls.size <= 1
+  claim Draft.create.calls.size <= 1
 
   // Nobody sees half a drawing.
   claim before ProofFolder.publish(_, published) {
@@ -114,7 +115,7 @@ fn store_proof(
   // This only saves the station's time. What keeps a proof from being replaced is `publish`.
   if not proofs.keeps_revisions and proofs.has(name) { fail Refusal.name_taken }
 
-  var draft = proofs.new_draft(name)
+  var draft = proofs.begin_upload(name)
   var progress = Progress {}
   while not progress.is_complete {
     slot.check()
