@@ -22,6 +22,10 @@ pub spec fn is_draft_path(path: Str) -> Bool {
   path.starts_with(".incoming/") and uuid.is_uuid_text(path.bytes[10..])
 }
 
+pub spec fn was_opened_at(folder: io.Folder, root: Path) -> Bool {
+  any io.Folder.open_to_edit(path) returned opened { path == root and opened.name == folder.name }
+}
+
 fn draft_path(id: Uuid) -> Text {
   claim is_draft_path(result)
 

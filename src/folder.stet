@@ -8,11 +8,10 @@
 import io
 import semaphore
 import tasks
-import ./draft { Draft, is_draft_path }
+import ./draft { Draft, is_draft_path, was_opened_at }
 import ./packet { Refusal }
 import ./proof_name { ProofName }
 import ./resend
-import ./revision
 import ./upkeep { FolderMissing }
 
 // One upload at a time goes from listing the revisions to becoming the latest. All proofs share the
@@ -44,10 +43,6 @@ spec fn has_locked(root: Path) -> Bool {
   }
 }
 
-spec fn was_opened_at(folder: io.Folder, root: Path) -> Bool {
-  any io.Folder.open_to_edit(path) returned opened { path == root and opened.name == folder.name }
-}
-
 pub fn ProofFolder.has(self, name: ProofName) -> Bool fails io.Error {
   io.exists("{@root}/{Text(name)}")
 }
@@ -57,6 +52,8 @@ pub fn ProofFolder.begin_upload(self, name: ProofName) -> Draft fails io.Error |
   claim before io.Folder.create_new(opened, path, _, _, _) {
     is_draft_path(path) and was_opened_at(opened, @root)
   }
+
+  claim if succeeds { result.root == @root and result.asked_name == name }
 
   folder = upkeep.prepare_for_upload(@root)
   Draft.create(@root, folder, name)
@@ -70,8 +67,8 @@ pub fn ProofFolder.publish(self, take draft: Draft) -> Arrival fails io.Error | 
     @keeps_revisions or to == Text(draft.asked_name)
   }
 
-  claim before ProofFolder.add_revision(_, _, asked) {
-    @keeps_revisions and asked == draft.asked_name
+  claim before resend.decide(decided) {
+    @keeps_revisions and decided.asked_name == draft.asked_name
   }
 
   // A draft is on the disk before it can be seen.
@@ -97,22 +94,11 @@ pub fn ProofFolder.publish(self, take draft: Draft) -> Arrival fails io.Error | 
     }
   }
 
-  name = draft.asked_name
   draft.file.sync()
-  (folder, arrival) = if @keeps_revisions {
-    // The draft is handed over, since removing it takes spare files too.
-    var waiting = some(draft)
-    semaphore.with_permit(Turn, () => {
-      @add_revision(waiting.take() else panic("this runs once"), name)
-    }) catch tasks.CancelReason(_) {
-      fail Refusal.stopping
-    }
-  } else {
-    draft.check_contents()
-    opened = draft.open_folder()
-    draft.rename(opened, name)
-    draft.keep()
-    (opened, Arrival.stored(name))
+  (folder, arrival) = @in_turn(() => @place(draft))
+  match arrival {
+    :stored(_) => draft.keep()
+    :resend(_) => _ = take draft
   }
 
   // The proof can be seen by now, so a shutdown waits for this.
@@ -120,26 +106,23 @@ pub fn ProofFolder.publish(self, take draft: Draft) -> Arrival fails io.Error | 
   arrival
 }
 
-// Sees to it that the proof's latest revision holds the draft's drawing. Returns the folder too,
-// which is still to be synced.
-fn ProofFolder.add_revision(self, take draft: Draft, asked: ProofName) -> (io.Folder, Arrival) {
-  // The revisions are looked for directly in the shared folder.
-  claim before io.Folder.list_names(opened, below) { was_opened_at(opened, @root) and below == "" }
+// Without revisions nobody has to take turns, since the rename settles who gets a name.
+fn ProofFolder.in_turn<T: Owned>(self, work: fn() -> T fails io.Error | Refusal) -> T
+    fails io.Error | Refusal {
+  if not @keeps_revisions { return work() }
+  semaphore.with_permit(Turn, () => work()) catch tasks.CancelReason(_) { fail Refusal.stopping }
+}
 
+// Renames the draft, unless it's a resend. Returns the folder that has the drawing too, which is
+// still to be synced.
+fn ProofFolder.place(self, draft: Draft) -> (io.Folder, Arrival) fails io.Error | Refusal {
   // A drawing is never stored as another proof, or behind an older drawing.
   claim before io.Folder.rename_new(_, _, to, _, _) {
-    last io.Folder.list_names returned names and revision.is_latest(to, Text(asked), names)
+    if @keeps_revisions { resend.is_latest_listed(to, draft) } else { to == Text(draft.asked_name) }
   }
 
   // Nor is it dropped, unless the latest revision has it.
-  claim if succeeds and result.1 is :resend(name) {
-    last io.Folder.list_names returned names
-      and revision.is_latest(name, Text(asked), names)
-      and any resend.sync_if_same(_, compared, file) returned true {
-        compared == name and file.name == draft.file.name
-      }
-  }
-
+  claim if succeeds and result.1 is :resend(latest) { resend.has_matched(latest, draft) }
   claim if succeeds {
     every resend.sync_if_same(found_in, _, _) returned is_same {
       not is_same or found_in.name == result.0.name
@@ -148,25 +131,26 @@ fn ProofFolder.add_revision(self, take draft: Draft, asked: ProofName) -> (io.Fo
 
   var last_tried: ProofName? = none
   loop {
-    listed = draft.open_folder()
-    latest = revision.to_follow(Text(asked), listed.list_names())
-    is_resend = latest is some(found) and resend.sync_if_same(listed, found.name(), draft.file)
+    decision = if @keeps_revisions { resend.decide(draft) } else { :store_as(draft.asked_name) }
 
-    // The draft or the folder may have been changed during those waits.
+    // The draft or the folder may have been changed during any wait, which overrules the decision.
     draft.check_contents()
     folder = draft.open_folder()
-    if is_resend and latest is some(found) { return (listed, :resend(found.name())) }
+    name = match take decision {
+      :store_as(name) => name
+      :resend(found_in, latest) => return (found_in, :resend(latest))
+      :refuse(refusal) => fail refusal
+    }
 
-    name = if latest is some(found) { found.next_name() } else { asked }
     draft.rename(folder, name) catch error {
       // Another program got there first, and the next listing will show that. But a disk that
       // ignores case can go on refusing a name that it doesn't list.
-      if error.reason != :exists or name == last_tried { fail error }
+      may_retry = @keeps_revisions and error.reason == :exists and name != last_tried
+      if not may_retry { fail error }
       last_tried = name
       continue
     }
 
-    draft.keep()
     return (folder, :stored(name))
   }
 }
