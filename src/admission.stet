@@ -1,7 +1,6 @@
 // Decides which requests start an upload, in what order, and which end one.
 must only panic explicitly
 
-import addr
 import net
 import tasks
 import ./proof_name { AskedName }
@@ -26,16 +25,10 @@ shared port Unfinished = Uploads {
 
 default Unfinished = Uploads {}
 
-// A station's address and port. The zone tells apart link-local addresses on different networks.
-pub data Source { endpoint: addr.Endpoint, zone: u32 = 0 }
-
-// Who asked to upload, and under what name.
-pub data Request { peer: net.Peer, name: AskedName }
-
 // An upload that has its place. It counts as unfinished until this is released or dropped, or its
 // port asks for another name. The id tells it from that port's later uploads.
-pub unique type Slot { pub readonly source: Source, id: Int, pub readonly request: Request }
-  cleanup Unfinished.release(source, id)
+pub unique type Slot { pub readonly station: net.Peer, pub readonly name: AskedName, id: Int }
+  cleanup Unfinished.release(station, id)
 
 pub type Admission = admitted | repeated_request | too_many
 
@@ -49,42 +42,42 @@ pub SlotEnded is Shown {
 // place. The ids give the order of the requests.
 data Upload {
   id: Int,
-  request: Request,
+  name: AskedName,
   is_waiting: Bool,
   has_repeated_request: Bool = false,  // it came again after the start, and is owed an answer
 }
 
-// A port carries one upload at a time.
-type Uploads { by_source: Map<Source, Upload> = Map(), next_id: Int = 0 }
-  claim every _, upload in @by_source { upload.id < @next_id }
+// A station is one address and port, and has one upload at a time.
+type Uploads { by_station: Map<net.Peer, Upload> = Map(), next_id: Int = 0 }
+  claim every _, upload in @by_station { upload.id < @next_id }
 
   // No id is given out twice, so an upload that has ended never counts again. An upload keeps the
-  // request that it came from, and never goes back into the line.
+  // name that it was asked under, and never goes back into the line.
   claim every method {
-    @next_id >= old @next_id and every source, upload in @by_source {
+    @next_id >= old @next_id and every station, upload in @by_station {
       upload.id >= old @next_id
-        or ((old @by_source).get(source) is some(was)
+        or ((old @by_station).get(station) is some(was)
           and was.id == upload.id
-          and was.request == upload.request
+          and was.name == upload.name
           and (was.is_waiting or not upload.is_waiting))
     }
   }
 
 // Ends this port's unfinished upload unless it has this name, and returns whether one was ended.
 // Names are compared as they were sent, since two drawings' names can be cleaned to the same one.
-pub fn end_other(source: Source, name: [u8]) -> Bool {
-  claim before Unfinished.end_other(from, asked) { from == source and asked == name }
+pub fn end_other(station: net.Peer, name: [u8]) -> Bool {
+  claim before Unfinished.end_other(from, asked) { from == station and asked == name }
   claim any Unfinished.end_other returned has_ended { result == has_ended }
 
-  Unfinished.end_other(source, name)
+  Unfinished.end_other(station, name)
 }
 
 // Puts an upload in line for a place. Call `end_other` first, since any upload that the port still
 // has makes this a repeat.
-pub fn ask(source: Source, request: Request) -> Admission {
-  claim before Unfinished.admit(from, asked) { from == source and asked == request }
+pub fn ask(station: net.Peer, name: AskedName) -> Admission {
+  claim before Unfinished.admit(from, asked) { from == station and asked == name }
 
-  Unfinished.admit(source, request)
+  Unfinished.admit(station, name)
 }
 
 // Waits until an upload is in line, and gives the first its place. Call it when one is free.
@@ -94,58 +87,60 @@ pub fn next_in_line() -> tasks.Next<Slot> {
 
 // Another task can end the upload at any wait, so call this after each one.
 pub fn Slot.check(self) fails SlotEnded {
-  claim if succeeds { Unfinished.has(@source, @id) returned true }
-  claim if fails { Unfinished.has(@source, @id) returned false }
+  claim if succeeds { Unfinished.has(@station, @id) returned true }
+  claim if fails { Unfinished.has(@station, @id) returned false }
 
-  if not Unfinished.has(@source, @id) { fail SlotEnded {} }
+  if not Unfinished.has(@station, @id) { fail SlotEnded {} }
 }
 
 // This is woken when a request ends the upload.
 pub fn Slot.end_notice(self) -> tasks.Notify { upload_ended.derive(@id) }
 
 // Whether the station has repeated its request since the upload started, or this was last called.
-pub fn Slot.take_repeated_request(self) -> Bool { Unfinished.take_repeated_request(@source, @id) }
+pub fn Slot.take_repeated_request(self) -> Bool { Unfinished.take_repeated_request(@station, @id) }
 
 // Frees the port for its next upload. Returns false if this one had ended already.
-pub fn Slot.release(self) -> Bool { Unfinished.release(@source, @id) }
+pub fn Slot.release(self) -> Bool { Unfinished.release(@station, @id) }
 
-fn Uploads.has(self, source: Source, id: Int) -> Bool {
-  claim result == (@by_source.get(source) is some(upload) and upload.id == id)
+fn Uploads.has(self, station: net.Peer, id: Int) -> Bool {
+  claim result == (@by_station.get(station) is some(upload) and upload.id == id)
 
-  @by_source.get(source)?.id == id
+  @by_station.get(station)?.id == id
 }
 
-fn Uploads.admit(edit self, source: Source, request: Request) -> Admission {
+fn Uploads.admit(edit self, station: net.Peer, name: AskedName) -> Admission {
   // A request is turned away only for what its own address is doing, or because the line is full.
-  claim (result is :repeated_request) == (old @by_source).has(source)
+  claim (result is :repeated_request) == (old @by_station).has(station)
   claim (result is :admitted)
-    == (not (old @by_source).has(source)
-      and (old @by_source).count((other, _) => other.endpoint.address == source.endpoint.address)
-        < 128
-      and (old @by_source).count((_, upload) => upload.is_waiting) < 1024)
+    == (not (old @by_station).has(station)
+      and (old @by_station).count(
+        (other, _) => other.endpoint()?.address == station.endpoint()?.address
+      ) < 128
+      and (old @by_station).count((_, upload) => upload.is_waiting) < 1024)
 
   // It goes to the end of the line. A repeat starts nothing, and adds nothing to one that waits.
   claim if result is :admitted {
-    @by_source.get(source) == Upload { id: old @next_id, request, is_waiting: true }
-  } else if (old @by_source).get(source) is some(was) and not was.is_waiting {
-    @by_source.get(source) == Upload { ..was, has_repeated_request: true }
+    @by_station.get(station) == Upload { id: old @next_id, name, is_waiting: true }
+  } else if (old @by_station).get(station) is some(was) and not was.is_waiting {
+    @by_station.get(station) == Upload { ..was, has_repeated_request: true }
   } else {
-    @by_source.get(source) == (old @by_source).get(source)
+    @by_station.get(station) == (old @by_station).get(station)
   }
 
-  claim every other: Source {
-    other == source or @by_source.get(other) == (old @by_source).get(other)
+  claim every other: net.Peer {
+    other == station or @by_station.get(other) == (old @by_station).get(other)
   }
 
-  if edit @by_source.get(source) is some(upload) {
+  if edit @by_station.get(station) is some(upload) {
     if not upload.is_waiting { upload.has_repeated_request = true }
     return :repeated_request
   }
 
-  from_address = @by_source.count((other, _) => other.endpoint.address == source.endpoint.address)
-  waiting = @by_source.count((_, upload) => upload.is_waiting)
+  address = station.endpoint()?.address
+  from_address = @by_station.count((other, _) => other.endpoint()?.address == address)
+  waiting = @by_station.count((_, upload) => upload.is_waiting)
   if from_address >= max_uploads_per_address or waiting >= max_waiting { return :too_many }
-  @by_source[source] = Upload { id: @next_id, request, is_waiting: true }
+  @by_station[station] = Upload { id: @next_id, name, is_waiting: true }
   @next_id += 1
   upload_admitted.wake_all()
   :admitted
@@ -153,68 +148,69 @@ fn Uploads.admit(edit self, source: Source, request: Request) -> Admission {
 
 fn Uploads.start_next(edit self) -> Slot? {
   // Nobody is passed over.
-  claim every _, upload in old @by_source {
+  claim every _, upload in old @by_station {
     if upload.is_waiting { result is some(slot) and slot.id <= upload.id }
   }
 
   // A place goes to a request that's waiting, which then waits no more.
   claim if result is some(slot) {
-    (old @by_source).get(slot.source) is some(was)
+    (old @by_station).get(slot.station) is some(was)
       and was.is_waiting
       and was.id == slot.id
-      and was.request == slot.request
-      and @by_source.get(slot.source) == Upload { ..was, is_waiting: false }
+      and was.name == slot.name
+      and @by_station.get(slot.station) == Upload { ..was, is_waiting: false }
   }
 
-  claim every other: Source {
-    result?.source == other or @by_source.get(other) == (old @by_source).get(other)
+  claim every other: net.Peer {
+    result?.station == other or @by_station.get(other) == (old @by_station).get(other)
   }
 
-  source = try @first_in_line()
-  edit upload = @by_source.get(source) else panic("it was just found")
+  station = try @first_in_line()
+  edit upload = @by_station.get(station) else panic("it was just found")
   upload.is_waiting = false
-  Slot { source, id: upload.id, request: upload.request }
+  Slot { station, id: upload.id, name: upload.name }
 }
 
-fn Uploads.first_in_line(self) -> Source? {
-  waiting = @by_source.filter_map((source, upload) => {
-    if upload.is_waiting { (upload.id, source) } else { none }
+fn Uploads.first_in_line(self) -> net.Peer? {
+  waiting = @by_station.filter_map((station, upload) => {
+    if upload.is_waiting { (upload.id, station) } else { none }
   })
 
   waiting.min_by(((id, _)) => id)?.1
 }
 
-fn Uploads.end_other(edit self, source: Source, name: [u8]) -> Bool {
-  claim result
-    == ((old @by_source).get(source) is some(was) and was.request.name.sent.bytes != name)
-  claim @by_source.get(source) == if result { none } else { (old @by_source).get(source) }
+fn Uploads.end_other(edit self, station: net.Peer, name: [u8]) -> Bool {
+  claim result == ((old @by_station).get(station) is some(was) and was.name.sent.bytes != name)
+  claim @by_station.get(station) == if result { none } else { (old @by_station).get(station) }
 
   // No request from another address or port can end an upload.
-  claim every other: Source {
-    other == source or @by_source.get(other) == (old @by_source).get(other)
+  claim every other: net.Peer {
+    other == station or @by_station.get(other) == (old @by_station).get(other)
   }
 
-  upload = @by_source.get(source) else return false
-  if upload.request.name.sent.bytes == name { return false }
+  upload = @by_station.get(station) else return false
+  if upload.name.sent.bytes == name { return false }
   upload_ended.derive(upload.id).wake_all()
-  _ = @by_source.swap_remove(source)
+  _ = @by_station.swap_remove(station)
   true
 }
 
-fn Uploads.take_repeated_request(edit self, source: Source, id: Int) -> Bool {
+fn Uploads.take_repeated_request(edit self, station: net.Peer, id: Int) -> Bool {
   // This ends no upload.
-  claim every other: Source { @by_source.get(other)?.id == (old @by_source).get(other)?.id }
+  claim every other: net.Peer {
+    @by_station.get(other)?.id == (old @by_station).get(other)?.id
+  }
 
-  edit upload = @by_source.get(source) else return false
+  edit upload = @by_station.get(station) else return false
   upload.id == id and replace(edit upload.has_repeated_request, false)
 }
 
-fn Uploads.release(edit self, source: Source, id: Int) -> Bool {
-  claim result == ((old @by_source).get(source)?.id == id)
-  claim every other: Source {
-    @by_source.get(other)
-      == if other == source and result { none } else { (old @by_source).get(other) }
+fn Uploads.release(edit self, station: net.Peer, id: Int) -> Bool {
+  claim result == ((old @by_station).get(station)?.id == id)
+  claim every other: net.Peer {
+    @by_station.get(other)
+      == if other == station and result { none } else { (old @by_station).get(other) }
   }
 
-  @has(source, id) and @by_source.swap_remove(source) is not none
+  @has(station, id) and @by_station.swap_remove(station) is not none
 }

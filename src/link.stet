@@ -16,7 +16,7 @@ pub Link is Shown {
   fn text(self) -> Text { "{@endpoint()}" }
 }
 
-pub fn Link.endpoint(self) -> addr.Endpoint {
+fn Link.endpoint(self) -> addr.Endpoint {
   @peer.endpoint() else panic("a UDP sender has an address")
 }
 

@@ -3,7 +3,7 @@ import io
 import net
 import semaphore
 import tasks
-import ./admission { Request, Slot, Source }
+import ./admission { Slot }
 import ./capacity
 import ./folder { ProofFolder }
 import ./link { Datagram, Link }
@@ -42,16 +42,14 @@ fn answer(caller: Link, bytes: [u8]) {
   claim never uses files
 
   // A request can end no upload but its own sender's, and starts nothing if it does.
-  claim before admission.end_other(source, name) {
-    is_source_of(source, caller) and asks_to_write(bytes, name)
+  claim before admission.end_other(station, name) {
+    station == caller.peer and asks_to_write(bytes, name)
   }
 
   // An upload belongs to whoever asked for it. It's listed under the name as it was sent, which is
   // what later requests are held to.
-  claim before admission.ask(source, asked) {
-    is_source_of(source, caller)
-      and asked.peer == caller.peer
-      and asks_to_write(bytes, asked.name.sent.bytes)
+  claim before admission.ask(station, name) {
+    station == caller.peer and asks_to_write(bytes, name.sent.bytes)
   }
 
   claim before admission.ask { admission.end_other returned false }
@@ -62,12 +60,11 @@ fn answer(caller: Link, bytes: [u8]) {
 
   // A station that has dropped an upload could take its acknowledgments for answers to this
   // request, even a bad one. So that upload ends first, and the station has to start afresh.
-  source = source_of(caller)
-  has_ended_upload = request is :write_request(asked, _) and admission.end_other(source, asked)
+  has_ended_upload = request is :write_request(asked, _) and admission.end_other(caller.peer, asked)
   name = requested_name(request) catch refusal { return caller.refuse(refusal) }
   if has_ended_upload { return caller.refuse(:port_in_use) }
 
-  match admission.ask(source, Request { peer: caller.peer, name }) {
+  match admission.ask(caller.peer, name) {
     :admitted => {}
     :too_many => caller.refuse(:busy)
 
@@ -82,27 +79,27 @@ fn answer(caller: Link, bytes: [u8]) {
 fn run_upload(slot: Slot, server_socket: net.SocketId, host: Host, proofs: ProofFolder) {
   // Unless revisions are kept, a proof gets the name that its station asked for, cleaned.
   claim before io.Folder.rename_new(_, _, to, _, _) {
-    proofs.keeps_revisions or to.bytes == proof_name.cleaning_of(slot.request.name.sent.bytes)
+    proofs.keeps_revisions or to.bytes == proof_name.cleaning_of(slot.name.sent.bytes)
   }
 
   claim before folder.ProofFolder.publish(_, draft) {
-    Text(draft.asked_name).bytes == proof_name.cleaning_of(slot.request.name.sent.bytes)
+    Text(draft.asked_name).bytes == proof_name.cleaning_of(slot.name.sent.bytes)
   }
 
   // Repeats are answered after each proof that was stored, and never after a failure.
   claim after transfer.store_proof returned _ { transfer.linger called }
   claim before transfer.linger(station, progress) {
-    any transfer.store_proof(from, _, _, _) returned stored {
+    any transfer.store_proof(from, _, _) returned stored {
       from == station and stored.0 == progress
     }
   }
 
   // The upload belongs to whoever asked for it.
-  claim before transfer.store_proof(station, given, _, _) {
-    station.peer == slot.request.peer and given.source == slot.source
+  claim before transfer.store_proof(station, given, _) {
+    station.peer == slot.station and given.station == slot.station
   }
 
-  caller = Link { socket: server_socket, peer: slot.request.peer }
+  caller = Link { socket: server_socket, peer: slot.station }
 
   // Each upload gets a port of its own, which is its transfer ID.
   socket = net.listen_udp(host, 0) catch e {
@@ -111,16 +108,8 @@ fn run_upload(slot: Slot, server_socket: net.SocketId, host: Host, proofs: Proof
   }
 
   station = Link { ..caller, socket: socket.id() }
-  progress = transfer.run(station, slot, proofs, slot.request.name) else return
+  progress = transfer.run(station, slot, proofs) else return
   transfer.linger(station, progress)
-}
-
-fn source_of(caller: Link) -> Source {
-  Source { endpoint: caller.endpoint(), zone: caller.peer.zone }
-}
-
-spec fn is_source_of(source: Source, caller: Link) -> Bool {
-  caller.peer.endpoint() == source.endpoint and caller.peer.zone == source.zone
 }
 
 // Whether this datagram begins with a write request's opcode, this name and a zero byte.

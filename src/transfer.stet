@@ -7,7 +7,6 @@ import ./folder { Arrival, ProofFolder }
 import ./link { Datagram, Link }
 import ./packet { Refusal }
 import ./progress { Progress }
-import ./proof_name { AskedName, ProofName }
 import ./reminders { Reminders, check_interval }
 import ./upkeep { FolderMissing }
 
@@ -30,9 +29,9 @@ StationGaveUp is Shown {
 }
 
 // Receives a proof. If that fails, it tells the station why and returns none.
-pub fn run(station: Link, slot: Slot, proofs: ProofFolder, name: AskedName) -> Progress? {
-  (progress, arrival) = store_proof(station, slot, proofs, name.cleaned) catch e {
-    Log.line("dropped {name.sent} from {station}: {e}")
+pub fn run(station: Link, slot: Slot, proofs: ProofFolder) -> Progress? {
+  (progress, arrival) = store_proof(station, slot, proofs) catch e {
+    Log.line("dropped {slot.name.sent} from {station}: {e}")
     match e {
       Refusal(refusal) => refuse(station, slot, refusal)
       io.Error(error) => refuse(station, slot, refusal_for(error))
@@ -43,9 +42,9 @@ pub fn run(station: Link, slot: Slot, proofs: ProofFolder, name: AskedName) -> P
     return none
   }
 
-  var line: LogLine = "received {name.sent} from {station}"
+  var line: LogLine = "received {slot.name.sent} from {station}"
   match arrival {
-    :stored(given) => if Text(given) != name.sent { line.add(" as {Text(given)}") }
+    :stored(given) => if Text(given) != slot.name.sent { line.add(" as {Text(given)}") }
     :resend(latest) => line.add(", same as {latest}")
   }
 
@@ -58,12 +57,7 @@ pub fn refuse(station: Link, slot: Slot, refusal: Refusal) {
   if slot.release() { station.refuse(refusal) }
 }
 
-fn store_proof(
-  station: Link,
-  slot: Slot,
-  proofs: ProofFolder,
-  name: ProofName,
-) -> (Progress, Arrival) {
+fn store_proof(station: Link, slot: Slot, proofs: ProofFolder) -> (Progress, Arrival) {
   // Each block is asked for once, in order, and none is asked for after a short one.
   claim before next_block(from, _, progress) {
     from == station and progress.blocks == Draft.write.calls.size and not has_final_block()
@@ -92,7 +86,7 @@ fn store_proof(
 
   // Nobody sees half a drawing.
   claim before ProofFolder.publish(_, published) {
-    published.asked_name == name
+    published.asked_name == slot.name.cleaned
       and has_final_block()
       and Draft.write.calls.size == next_block.calls.size
       and Draft.write never failed
@@ -113,9 +107,9 @@ fn store_proof(
   }
 
   // This only saves the station's time. What keeps a proof from being replaced is `publish`.
-  if not proofs.keeps_revisions and proofs.has(name) { fail Refusal.name_taken }
+  if not proofs.keeps_revisions and proofs.has(slot.name.cleaned) { fail Refusal.name_taken }
 
-  var draft = proofs.begin_upload(name)
+  var draft = proofs.begin_upload(slot.name.cleaned)
   var progress = Progress {}
   while not progress.is_complete {
     slot.check()
