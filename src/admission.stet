@@ -30,6 +30,10 @@ default Unfinished = Uploads {}
 pub unique type Slot { pub readonly station: net.Peer, pub readonly name: AskedName, id: Int }
   cleanup Unfinished.release(station, id)
 
+pub spec fn is_same_slot(first: Slot, second: Slot) -> Bool {
+  first.station == second.station and first.name == second.name and first.id == second.id
+}
+
 pub type Admission = admitted | repeated_request | too_many
 
 pub data SlotEnded {}
@@ -82,6 +86,11 @@ pub fn ask(station: net.Peer, name: AskedName) -> Admission {
 
 // Waits until an upload is in line, and gives the first its place. Call it when one is free.
 pub fn next_in_line() -> tasks.Next<Slot> {
+  // The request comes out of the line just as it went in.
+  claim if result is :ok(slot) {
+    any Unfinished.start_next returned some(started) { is_same_slot(slot, started) }
+  }
+
   upload_admitted.wait_for_item(() => Unfinished.start_next())
 }
 

@@ -60,6 +60,12 @@ claim never uses Udp.reply except [link.Link.acknowledge, link.Link.refuse]
 claim never uses link.Link.acknowledge except [transfer.store_proof, transfer.linger]
 claim never uses transfer.linger except [requests.run_upload]
 
+// These are the only ways into the line and out of it, so every upload comes from a request.
+claim never uses admission.Unfinished.admit except [admission.ask]
+claim never uses admission.ask except [requests.answer]
+claim never uses admission.Unfinished.start_next except [admission.next_in_line]
+claim never uses transfer.store_proof except [requests.run_upload]
+
 // And this is the only way for one task to end another's upload.
 claim never uses admission.end_other except [requests.answer]
 

@@ -3,7 +3,7 @@ import io
 import net
 import semaphore
 import tasks
-import ./admission { Slot }
+import ./admission { Slot, is_same_slot }
 import ./capacity
 import ./folder { ProofFolder }
 import ./link { Datagram, Link }
@@ -18,6 +18,18 @@ import ./transfer
 pub fn serve(socket: net.SocketId, host: Host, proofs: ProofFolder) {
   // That would create a folder that's missing.
   claim never uses folder.open
+
+  // A request keeps its station and its name from its datagram to its upload. These two claims join
+  // the steps: `answer` puts it in line, `next_in_line` takes it out, and `run_upload` stores it.
+  claim before answer(caller, bytes) {
+    any link.receive(from) returned :ok(datagram) {
+      from == socket and caller.peer == datagram.sender and bytes == datagram.bytes
+    }
+  }
+
+  claim before run_upload(slot, _, _, _) {
+    any admission.next_in_line returned :ok(next) { is_same_slot(slot, next) }
+  }
 
   with folder.Turn = semaphore.Semaphore.new(1) {
     tasks.cancel_when(
@@ -96,7 +108,7 @@ fn run_upload(slot: Slot, server_socket: net.SocketId, host: Host, proofs: Proof
 
   // The upload belongs to whoever asked for it.
   claim before transfer.store_proof(station, given, _) {
-    station.peer == slot.station and given.station == slot.station
+    station.peer == slot.station and is_same_slot(given, slot)
   }
 
   caller = Link { socket: server_socket, peer: slot.station }
