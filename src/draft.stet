@@ -61,7 +61,11 @@ pub fn Draft.create(root: Path, folder: io.Folder, asked_name: ProofName) -> Dra
 }
 
 // Where it is in the folder.
-pub fn Draft.path(self) -> Text { draft_path(@id) }
+pub fn Draft.path(self) -> Text {
+  claim result == draft_path(@id)
+
+  draft_path(@id)
+}
 
 // Each call has to go on from where the last one ended.
 pub fn Draft.write(edit self, at: Size, bytes: [u8]) fails io.Error {

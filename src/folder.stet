@@ -131,6 +131,8 @@ fn ProofFolder.place(self, draft: Draft) -> (io.Folder, Arrival) fails io.Error 
 
   var last_tried: ProofName? = none
   loop {
+    invariant resend.sync_if_same never returned true
+
     decision = if @keeps_revisions { resend.decide(draft) } else { :store_as(draft.asked_name) }
 
     // The draft or the folder may have been changed during any wait, which overrules the decision.

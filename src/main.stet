@@ -41,9 +41,11 @@ claim never uses files except [
 // These are the only ways to the folder, so the claims on them cover the whole server.
 claim never uses file_details.set_metadata except [group.give_group]
 claim never uses group.give_group except [draft.Draft.create]
+claim never uses draft.Draft.create except [folder.ProofFolder.begin_upload]
 claim never uses io.File.write_at except [draft.Draft.write]
 claim never uses draft.Draft.write except [transfer.store_proof]
 claim never uses io.Folder.rename_new except [folder.ProofFolder.publish]
+claim never uses draft.Draft.keep except [folder.ProofFolder.publish]
 claim never uses folder.ProofFolder.publish except [transfer.store_proof]
 claim never uses io.Folder.remove except [draft.discard]
 claim never uses draft.discard_leftovers except [folder.open]
@@ -63,7 +65,9 @@ claim never uses transfer.linger except [requests.run_upload]
 // These are the only ways into the line and out of it, so every upload comes from a request.
 claim never uses admission.Unfinished.admit except [admission.ask]
 claim never uses admission.ask except [requests.answer]
+claim never uses requests.answer except [requests.serve]
 claim never uses admission.Unfinished.start_next except [admission.next_in_line]
+claim never uses requests.run_upload except [requests.serve]
 claim never uses transfer.store_proof except [requests.run_upload]
 
 // And this is the only way for one task to end another's upload.

@@ -149,6 +149,12 @@ fn next_block(station: Link, slot: Slot, progress: Progress) -> List<u8> {
     }
   }
 
+  // The upload was still unfinished after the last wait on its socket.
+  claim if succeeds { Slot.check never failed }
+  claim if succeeds {
+    after link.receive returned _ { Slot.check(slot) returned _ }
+  }
+
   started = Clock.monotonic()
   var reminders = Reminders()
   loop {
