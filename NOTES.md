@@ -52,10 +52,11 @@ These are the ones that neither SPEC.md nor README.md gives.
 
 ### Places
 - Under a memory limit, the server has one place for each 128 KB, if that's fewer than its open files allow.
+- Only unfinished uploads count against an address. There's no quota on its proofs.
 - A full server reads each request as it comes. Only an upload's start has to wait, and with it the refusal of a taken name or a missing folder.
 
 ### Starting and stopping
-- A start removes the drafts that a crash left.
+- A start removes the drafts that a crash left, and leaves anything else in `.incoming` alone.
 - A shutdown drops running uploads with error 0, doesn't answer the requests that wait, and stops acknowledging repeated final blocks. If the listening socket fails, the server stops in the same way.
 - The exit code is 0 after SIGTERM, 2 for a bad or missing option, and 1 for any other failure.
 
@@ -71,7 +72,7 @@ These are the ones that neither SPEC.md nor README.md gives.
 - The latest revision has the highest number. Anything directly in the folder counts, whoever put it there, even a subfolder or a link.
 - No request is refused for a taken name. Once the final block has come, the first of these that fits applies:
   1. If the proof has no revision, or the number asked for is above the latest, it's stored under the name asked for.
-  2. If the latest is a regular file with the same bytes, it's a resend. It's acknowledged, nothing new appears, and the file keeps its modification time. A link isn't followed, and a file that can't be read or synced counts as different.
+  2. If the latest is a regular file with the same bytes, it's a resend. It's acknowledged, nothing new appears, and the file keeps its modification time. A link isn't followed, and a file that can't be read or synced counts as different, as does one whose size or modification time changes while it's compared.
   3. It's stored with the latest's number plus one, so gaps are never filled. If that would pass 999, the final block gets error 6. Otherwise, if the name would pass 255 bytes, it gets error 2. Neither leaves anything behind.
 - No upload is refused because it finished together with others. If another program takes the chosen name first, the upload is decided afresh.
 - If the system keeps saying to try again when the latest revision is opened, as it does for a lease, the file counts as different after a minute. A disk that doesn't answer is waited for longer, with no limit.
