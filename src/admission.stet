@@ -1,6 +1,7 @@
 // Decides which requests start an upload, in what order, and which end one.
 must only panic explicitly
 
+import addr
 import net
 import tasks
 import ./proof_name { AskedName }
@@ -47,6 +48,7 @@ pub SlotEnded is Shown {
 data Upload {
   id: Int,
   name: AskedName,
+  address: addr.Addr,  // its station's, kept here because each request counts all the uploads
   is_waiting: Bool,
   has_repeated_request: Bool = false,  // it came again after the start, and is owed an answer
 }
@@ -54,6 +56,7 @@ data Upload {
 // A station is one address and port, and has one upload at a time.
 type Uploads { by_station: Map<net.Peer, Upload> = Map(), next_id: Int = 0 }
   claim every _, upload in @by_station { upload.id < @next_id }
+  claim every station, upload in @by_station { upload.address == station.endpoint()?.address }
 
   // No id is given out twice, so an upload that has ended never counts again. An upload keeps the
   // name that it was asked under, and never goes back into the line.
@@ -129,7 +132,8 @@ fn Uploads.admit(edit self, station: net.Peer, name: AskedName) -> Admission {
 
   // It goes to the end of the line. A repeat starts nothing, and adds nothing to one that waits.
   claim if result is :admitted {
-    @by_station.get(station) == Upload { id: old @next_id, name, is_waiting: true }
+    @by_station.get(station) is some(added)
+      and added == Upload { id: old @next_id, name, address: added.address, is_waiting: true }
   } else if (old @by_station).get(station) is some(was) and not was.is_waiting {
     @by_station.get(station) == Upload { ..was, has_repeated_request: true }
   } else {
@@ -145,11 +149,11 @@ fn Uploads.admit(edit self, station: net.Peer, name: AskedName) -> Admission {
     return :repeated_request
   }
 
-  address = station.endpoint()?.address
-  from_address = @by_station.count((other, _) => other.endpoint()?.address == address)
+  address = station.endpoint()?.address else panic("a UDP sender has an address")
+  from_address = @by_station.count((_, upload) => upload.address == address)
   waiting = @by_station.count((_, upload) => upload.is_waiting)
   if from_address >= max_uploads_per_address or waiting >= max_waiting { return :too_many }
-  @by_station[station] = Upload { id: @next_id, name, is_waiting: true }
+  @by_station[station] = Upload { id: @next_id, name, address, is_waiting: true }
   @next_id += 1
   upload_admitted.wake_all()
   :admitted
